@@ -1,0 +1,3 @@
+# metar
+
+Spells out coded aviation weather reports, one group at a time.

@@ -1,0 +1,60 @@
+// Splits the text of one report into the texts of its groups.
+
+// Returns the report's words, with each split visibility such as "1 1/2SM" kept as one.
+pub fn split(report: Str) -> List<Text> {
+  // Nothing is lost, added or moved.
+  claim result.join(" ") == report.words().list().join(" ")
+
+  // Words are only ever joined as a whole number and a fraction, and those two always are.
+  claim every token in result { not token.has(' ') or is_split_visibility(token) }
+  claim every at in 1..result.size { not is_whole_and_fraction(result[at - 1], result[at]) }
+
+  words = report.words().list()
+  var tokens = List<Text>()
+  for at, word in words {
+    invariant tokens.join(" ") == words[..at].join(" ") and tokens.is_empty() == (at == 0)
+
+    if edit tokens.last() is some(previous) and belong_together(previous, word) {
+      previous.add(" {word}")
+    } else {
+      tokens.push(word)
+    }
+  }
+
+  tokens
+}
+
+// A longer number is a visibility in meters or a damaged group, and mustn't swallow the fraction.
+fn belong_together(whole: Str, fraction: Str) -> Bool {
+  claim result == is_whole_and_fraction(whole, fraction)
+
+  whole.size <= 2 and is_number(whole) and is_fraction_of_a_mile(fraction)
+}
+
+fn is_fraction_of_a_mile(word: Str) -> Bool {
+  fraction = word.strip_suffix("SM") else return false
+  (top, some(bottom)) = fraction.cut('/') else return false
+  is_number(top) and is_number(bottom)
+}
+
+fn is_number(word: Str) -> Bool {
+  not word.is_empty() and word.bytes.all(byte => byte.is_digit())
+}
+
+// The claims' own account of the words that may be joined.
+spec fn is_split_visibility(token: [u8]) -> Bool {
+  token.cut(' ') is (whole, some(fraction)) and is_whole_and_fraction(whole, fraction)
+}
+
+spec fn is_whole_and_fraction(whole: [u8], fraction: [u8]) -> Bool {
+  is_digits(whole)
+    and whole.size <= 2
+    and fraction.ends_with("SM")
+    and fraction[..fraction.size - 2].cut('/') is (top, some(bottom))
+    and is_digits(top)
+    and is_digits(bottom)
+}
+
+spec fn is_digits(word: [u8]) -> Bool {
+  word.size > 0 and every byte in word { '0' <= byte <= '9' }
+}
