@@ -1,7 +1,9 @@
 // Prints the groups of each report on standard input.
 import io
-import ./tokens
+import ./report { Report }
 
 fn main() {
-  io.each_stdin_line(line => Console.print(tokens.split(line.utf8_lossy()).join(" | ")))
+  io.each_stdin_line(line => {
+    Console.print(Report.parse(line.utf8_lossy()).groups.map(group => group.text).join(" | "))
+  })
 }

@@ -1,0 +1,52 @@
+// Reads one group, from its own text and the section of the report that it's in.
+import ./group { Problem, Reading }
+import ./heading
+
+// The heading runs up to the station, and the remarks from RMK to the end.
+pub type Section = heading | body | remarks
+
+pub fn read_group(text: Str, section: Section) -> Reading {
+  match section {
+    :heading => read_in_heading(text)
+    :body => read_in_body(text)
+    :remarks => :accepted(:remark, text)
+  }
+}
+
+fn read_in_heading(text: Str) -> Reading {
+  if report_type(text) is some(meaning) { return :accepted(:report_type, meaning) }
+  if heading.is_station(text) and keyword(text) is none {
+    return :accepted(:station, "the ICAO code of the reporting station")
+  }
+
+  read_in_body(text)
+}
+
+fn read_in_body(text: Str) -> Reading {
+  if report_type(text) is not none {
+    return :rejected(:corrupt("this word begins a report, and can't be in the middle of one"))
+  }
+
+  keyword(text) else (read_coded(text) catch problem { :rejected(problem) })
+}
+
+// Each `explain` returns none for a text that isn't its kind of group, and fails with a Problem for
+// one that is but can't be trusted.
+fn read_coded(text: Str) -> Reading {
+  if heading.explain_time(text) is some(meaning) { return :accepted(:time, meaning) }
+  fail Problem.unknown
+}
+
+table report_type(text: Str) -> Str? {
+  "METAR" => "routine observation"
+  "SPECI" => "special observation, made between routine ones"
+  else    => none
+}
+
+table keyword(text: Str) -> Reading? {
+  "COR" or "CCA" or "CCB" or "CCC" => :accepted(:correction, "corrects an earlier report")
+  "AUTO"                           => :accepted(:status, "fully automated, with no human observer")
+  "NIL"                            => :accepted(:status, "the report is missing")
+  "RMK"                            => :accepted(:remarks_start, "the rest is remarks, which aren't decoded")
+  else                             => none
+}

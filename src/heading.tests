@@ -1,0 +1,21 @@
+import ./helpers { explained }
+
+test "a time" {
+  expect explained("121251Z") == "Time: day 12 of the month, at 12:51 UTC"
+  expect explained("010000Z") == "Time: day 1 of the month, at 00:00 UTC"
+  expect explained("312359Z") == "Time: day 31 of the month, at 23:59 UTC"
+}
+
+test "a time that can't be right" {
+  expect explained("001251Z") == "CORRUPT: no month has a day 0"
+  expect explained("321251Z") == "CORRUPT: no month has a day 32"
+  expect explained("122400Z") == "CORRUPT: 24:00 isn't a time of day"
+  expect explained("121260Z") == "CORRUPT: 12:60 isn't a time of day"
+  expect explained(each("12125Z", "1212511Z"))
+    == "CORRUPT: a time has two digits each for the day, the hour and the minute"
+}
+
+test "a station is a capital and three capitals or digits" {
+  expect is_station(each("KJFK", "K1V4"))
+  expect not is_station(each("JFK", "KJFKX", "1JFK", "K#FK", "kjfk", "KéK", ""))
+}

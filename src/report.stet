@@ -1,0 +1,59 @@
+// One report, read group by group.
+import ./decode { Section }
+import ./group { Group }
+import ./tokens
+
+pub data Report { groups: List<Group> }
+
+pub fn Report.parse(text: Str) -> Report {
+  claim result.groups.map(group => group.text).join(" ") == text.words().list().join(" ")
+
+  Report { groups: read_groups(tokens.split(text)) }
+}
+
+pub fn Report.text(self) -> Text { @groups.map(group => group.text).join(" ") }
+
+// This is none if the station is missing or was rejected.
+pub fn Report.station(self) -> Str? { @groups.first_where(group => group.has_kind(:station))?.text }
+
+pub fn Report.flagged_count(self) -> Int { @groups.count(group => group.is_flagged()) }
+
+fn read_groups(texts: [Text]) -> List<Group> {
+  claim result.map(group => group.text) == texts
+
+  // A group's reading depends on its own text and on the accepted groups before it, and no others.
+  claim every at, group in result {
+    group.reading == decode.read_group(group.text, section_after(accepted(result[..at])))
+  }
+
+  var groups = List<Group>(), section = Section.heading
+  for text in texts {
+    invariant section == section_after(accepted(groups))
+    invariant every at, group in groups {
+      group.reading == decode.read_group(group.text, section_after(accepted(groups[..at])))
+    }
+
+    group = Group { text, reading: decode.read_group(text, section) }
+    section = next_section(section, group)
+    groups.push(group)
+  }
+
+  groups
+}
+
+fn next_section(section: Section, group: Group) -> Section {
+  match group.reading {
+    :rejected(_) | :accepted(:report_type | :correction, _) => section
+    :accepted(:remarks_start | :remark, _) => :remarks
+    :accepted(_, _) => :body
+  }
+}
+
+spec fn accepted(groups: [Group]) -> [Group] {
+  groups.filter(group => group.reading is :accepted(_, _))
+}
+
+spec fn section_after(groups: [Group]) -> Section {
+  last = groups.last() else return :heading
+  next_section(section_after(groups[..groups.size - 1]), last)
+}
