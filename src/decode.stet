@@ -1,6 +1,7 @@
 // Reads one group, from its own text and the section of the report that it's in.
 import ./group { Problem, Reading }
 import ./heading
+import ./wind
 
 // The heading runs up to the station, and the remarks from RMK to the end.
 pub type Section = heading | body | remarks
@@ -34,6 +35,7 @@ fn read_in_body(text: Str) -> Reading {
 // one that is but can't be trusted.
 fn read_coded(text: Str) -> Reading {
   if heading.explain_time(text) is some(meaning) { return :accepted(:time, meaning) }
+  if wind.explain(text) is some(meaning) { return :accepted(:wind, meaning) }
   fail Problem.unknown
 }
 

@@ -6,6 +6,7 @@ pub table Kind  | label: Str {
   station       | "Station"
   time          | "Time"
   status        | "Status"
+  wind          | "Wind"
   trend         | "Forecast"
   remarks_start | "Remarks"
   remark        | "Remarks"

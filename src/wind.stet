@@ -1,0 +1,79 @@
+// Wind groups, such as 27015G25KT and 240V300.
+import ./digits
+import ./group { Problem }
+
+table Unit            | code: Str | words: Str {
+  knots               | "KT"      | "knots"
+  meters_per_second   | "MPS"     | "meters per second"
+  kilometers_per_hour | "KMH"     | "kilometers per hour"
+}
+
+// P99 means more than 99.
+type Speed { value: Int, is_exceeded: Bool }
+
+const malformed = "a wind is three digits of direction or VRB, a speed of two or three digits, "
+  + "and perhaps G and a gust"
+
+pub fn explain(text: Str) -> Text? {
+  if text.cut('V') is (first, some(second))
+      and digits.exactly(3, first) is some(start)
+      and digits.exactly(3, second) is some(end) {
+    return "direction varying between {bearing(start)} and {bearing(end)} degrees true"
+  }
+
+  unit = try Unit.all.first_where(each => text.ends_with(each.code))
+  explain_wind(text.trim_suffix(unit.code), unit)
+}
+
+fn explain_wind(field: Str, unit: Unit) -> Text {
+  if field == "00000" { return "calm" }
+  if field == "/////" { return "not measured" }
+
+  direction = field.slice(0, 3) else fail Problem.corrupt(malformed)
+  (steady_field, gust_field) = field[3..].cut('G')
+  steady = parse_speed(steady_field)
+  speeds = "at {steady.text()} {unit.words}" + gust_clause(steady, gust_field)
+  match direction {
+    "VRB" => "variable direction, {speeds}"
+    "///" => "direction not measured, {speeds}"
+    "000" => fail Problem.ambiguous("a calm (00000)", "a wind from the north (360)")
+    else => {
+      degrees = digits.exactly(3, direction) else fail Problem.corrupt(malformed)
+      "from {bearing(degrees)} degrees true {speeds}"
+    }
+  }
+}
+
+fn gust_clause(steady: Speed, field: Str?) -> Text {
+  gust = parse_speed(field else return "")
+  if gust.value <= steady.value and not (gust.value == steady.value and gust.is_exceeded) {
+    fail Problem.corrupt("a gust of {gust.text()} isn't above the steady speed of {steady.text()}")
+  }
+
+  ", gusting to {gust.text()}"
+}
+
+fn parse_speed(field: Str) -> Speed {
+  number = field.trim_prefix("P")
+
+  // Only a speed of 100 or more has a third digit.
+  width = if number.size == 3 and not number.starts_with("0") { 3 } else { 2 }
+  value = digits.exactly(width, number) else fail Problem.corrupt(malformed)
+  Speed { value, is_exceeded: field.starts_with("P") }
+}
+
+fn Speed.text(self) -> Text {
+  if @is_exceeded { "more than {@value}" } else { "{@value}" }
+}
+
+fn bearing(degrees: Int) -> Text {
+  if degrees > 360 {
+    fail Problem.corrupt("a direction of {degrees} degrees is past 360")
+  }
+
+  if degrees % 10 != 0 {
+    fail Problem.corrupt("directions are given in tens of degrees, and {degrees} isn't one")
+  }
+
+  degrees.zero_pad(3)
+}

@@ -1,0 +1,35 @@
+import ./helpers { explained }
+
+test "winds" {
+  expect explained("27015KT") == "Wind: from 270 degrees true at 15 knots"
+  expect explained("01008G21KT") == "Wind: from 010 degrees true at 8 knots, gusting to 21"
+  expect explained("360105G130KT") == "Wind: from 360 degrees true at 105 knots, gusting to 130"
+  expect explained("18004MPS") == "Wind: from 180 degrees true at 4 meters per second"
+  expect explained("18020KMH") == "Wind: from 180 degrees true at 20 kilometers per hour"
+  expect explained("240P99KT") == "Wind: from 240 degrees true at more than 99 knots"
+  expect explained("24099GP99KT")
+    == "Wind: from 240 degrees true at 99 knots, gusting to more than 99"
+  expect explained("VRB03KT") == "Wind: variable direction, at 3 knots"
+  expect explained("///05KT") == "Wind: direction not measured, at 5 knots"
+  expect explained("00000KT") == "Wind: calm"
+  expect explained("/////KT") == "Wind: not measured"
+  expect explained("350V040") == "Wind: direction varying between 350 and 040 degrees true"
+}
+
+test "winds that can't be right" {
+  expect explained(each("37010KT", "300V370")) == "CORRUPT: a direction of 370 degrees is past 360"
+  expect explained("27510KT")
+    == "CORRUPT: directions are given in tens of degrees, and 275 isn't one"
+  expect explained("27020G20KT") == "CORRUPT: a gust of 20 isn't above the steady speed of 20"
+  expect explained("27020G12KT") == "CORRUPT: a gust of 12 isn't above the steady speed of 20"
+}
+
+test "damaged winds" {
+  text = each("KT", "2701KT", "270010KT", "2701000KT", "27O10KT", "27010GKT", "270+5KT", "27é10KT")
+  expect explained(text) == "CORRUPT: {malformed}"
+}
+
+test "a speed with the direction of a calm" {
+  expect explained("00005KT")
+    == "AMBIGUOUS: could be a calm (00000), or a wind from the north (360)"
+}
