@@ -1,6 +1,8 @@
 // Reads one group, from its own text and the section of the report that it's in.
 import ./group { Problem, Reading }
 import ./heading
+import ./runway
+import ./visibility
 import ./wind
 
 // The heading runs up to the station, and the remarks from RMK to the end.
@@ -36,6 +38,8 @@ fn read_in_body(text: Str) -> Reading {
 fn read_coded(text: Str) -> Reading {
   if heading.explain_time(text) is some(meaning) { return :accepted(:time, meaning) }
   if wind.explain(text) is some(meaning) { return :accepted(:wind, meaning) }
+  if visibility.explain(text) is some(meaning) { return :accepted(:visibility, meaning) }
+  if runway.explain(text) is some(meaning) { return :accepted(:runway_range, meaning) }
   fail Problem.unknown
 }
 
@@ -45,10 +49,14 @@ table report_type(text: Str) -> Str? {
   else    => none
 }
 
+const cavok_meaning = "10 kilometers or more, with no significant weather, no cumulonimbus or "
+  + "towering cumulus, and no cloud below 5,000 feet or the minimum sector altitude"
+
 table keyword(text: Str) -> Reading? {
   "COR" or "CCA" or "CCB" or "CCC" => :accepted(:correction, "corrects an earlier report")
   "AUTO"                           => :accepted(:status, "fully automated, with no human observer")
   "NIL"                            => :accepted(:status, "the report is missing")
+  "CAVOK"                          => :accepted(:visibility, cavok_meaning)
   "RMK"                            => :accepted(:remarks_start, "the rest is remarks, which aren't decoded")
   else                             => none
 }

@@ -7,6 +7,8 @@ pub table Kind  | label: Str {
   time          | "Time"
   status        | "Status"
   wind          | "Wind"
+  visibility    | "Visibility"
+  runway_range  | "Runway range"
   trend         | "Forecast"
   remarks_start | "Remarks"
   remark        | "Remarks"

@@ -1,0 +1,71 @@
+// Runway visual range groups, such as R04R/2000V4000FT.
+import ./digits
+import ./group { Problem }
+
+const malformed = "a runway visual range is R, a runway, a slash and four digits, as in R04R/2000FT"
+
+pub fn explain(text: Str) -> Text? {
+  (runway, some(field)) = (try text.strip_prefix("R")).cut('/') else return none
+  number = try digits.exactly(2, try runway.slice(0, 2))
+  side = side_name(runway[2..]) else fail Problem.corrupt(malformed)
+  if not (1 <= number <= 36) { fail Problem.corrupt("runways are numbered from 01 to 36") }
+  "on runway {number.zero_pad(2)}{side}, {explain_range(field)}"
+}
+
+fn explain_range(field: Str) -> Text {
+  if field is "////" | "////FT" { return "not measured" }
+
+  tendency = Tendency.all.first_where(each => field.ends_with(each.code))
+  range = if tendency is some(found) {
+    field.trim_suffix(found.code).trim_suffix("/")
+  } else {
+    field
+  }
+
+  unit = if range.ends_with("FT") { "feet" } else { "meters" }
+  distances = match range.trim_suffix("FT").cut('V') {
+    (only, none) => parse_distance(only).text()
+    (first, some(second)) => {
+      low = parse_distance(first)
+      high = parse_distance(second)
+      if low.value > high.value {
+        fail Problem.corrupt("the lowest range is above the highest")
+      }
+
+      "varying from {low.text()} to {high.text()}"
+    }
+  }
+
+  "{distances} {unit}{tendency?.clause else ""}"
+}
+
+type Distance { bound: Str, value: Int }
+
+fn parse_distance(field: Str) -> Distance {
+  bound = if field.starts_with("M") {
+    "less than "
+  } else if field.starts_with("P") {
+    "more than "
+  } else {
+    ""
+  }
+
+  number = if bound.is_empty() { field } else { field[1..] }
+  Distance { bound, value: digits.exactly(4, number) else fail Problem.corrupt(malformed) }
+}
+
+fn Distance.text(self) -> Text { "{@bound}{@value.with_commas()}" }
+
+table Tendency | code: Str | clause: Str {
+  up           | "U"       | ", improving"
+  down         | "D"       | ", worsening"
+  steady       | "N"       | ", not changing"
+}
+
+table side_name(letter: Str) -> Str? {
+  ""   => ""
+  "L"  => " left"
+  "C"  => " center"
+  "R"  => " right"
+  else => none
+}
