@@ -3,6 +3,7 @@ import ./group { Problem, Reading }
 import ./heading
 import ./runway
 import ./visibility
+import ./weather
 import ./wind
 
 // The heading runs up to the station, and the remarks from RMK to the end.
@@ -18,11 +19,14 @@ pub fn read_group(text: Str, section: Section) -> Reading {
 
 fn read_in_heading(text: Str) -> Reading {
   if report_type(text) is some(meaning) { return :accepted(:report_type, meaning) }
-  if heading.is_station(text) and keyword(text) is none {
-    return :accepted(:station, "the ICAO code of the reporting station")
-  }
+  if not heading.is_station(text) { return read_in_body(text) }
+  if keyword(text) is some(reading) { return reading }
 
-  read_in_body(text)
+  // Some weather groups, such as TSRA, have the form of a station.
+  match read_in_body(text) {
+    :accepted(_, meaning) => :rejected(:ambiguous("the code of a station", meaning))
+    :rejected(_) => :accepted(:station, "the ICAO code of the reporting station")
+  }
 }
 
 fn read_in_body(text: Str) -> Reading {
@@ -40,6 +44,7 @@ fn read_coded(text: Str) -> Reading {
   if wind.explain(text) is some(meaning) { return :accepted(:wind, meaning) }
   if visibility.explain(text) is some(meaning) { return :accepted(:visibility, meaning) }
   if runway.explain(text) is some(meaning) { return :accepted(:runway_range, meaning) }
+  if weather.explain(text) is some(meaning) { return :accepted(:weather, meaning) }
   fail Problem.unknown
 }
 

@@ -9,6 +9,7 @@ pub table Kind  | label: Str {
   wind          | "Wind"
   visibility    | "Visibility"
   runway_range  | "Runway range"
+  weather       | "Weather"
   trend         | "Forecast"
   remarks_start | "Remarks"
   remark        | "Remarks"

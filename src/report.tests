@@ -15,6 +15,17 @@ test "a station is only looked for in the heading" {
   expect Report.parse(each("121251Z KJFK", "AUTO", "K#FK 121251Z")).station() is none
 }
 
+test "weather where the station belongs could be either" {
+  expect describe(Report.parse("METAR TSRA 121251Z").groups[1].reading)
+    == "AMBIGUOUS: could be the code of a station, or thunderstorm with moderate rain"
+  expect labels("KJFK TSRA") == "Station Weather"
+}
+
+test "a real station that only resembles another group is a station" {
+  code = each("VNKT", "LGSM", "SASA", "SCTE", "VVTS", "FZAA", "SAEZ")
+  expect Report.parse("{code} 121251Z").station() == code
+}
+
 test "reading picks up again after a rejected group" {
   expect labels("METAX ## KJFK 991251Z AUTO") == "UNKNOWN UNKNOWN Station CORRUPT Status"
   expect Report.parse("METAX ## KJFK 991251Z AUTO").flagged_count() == 3
