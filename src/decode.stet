@@ -1,4 +1,6 @@
 // Reads one group, from its own text and the section of the report that it's in.
+import ./air
+import ./cloud
 import ./group { Problem, Reading }
 import ./heading
 import ./runway
@@ -38,13 +40,16 @@ fn read_in_body(text: Str) -> Reading {
 }
 
 // Each `explain` returns none for a text that isn't its kind of group, and fails with a Problem for
-// one that is but can't be trusted.
+// one that is but can't be trusted. The first that knows the text decides.
 fn read_coded(text: Str) -> Reading {
   if heading.explain_time(text) is some(meaning) { return :accepted(:time, meaning) }
   if wind.explain(text) is some(meaning) { return :accepted(:wind, meaning) }
   if visibility.explain(text) is some(meaning) { return :accepted(:visibility, meaning) }
   if runway.explain(text) is some(meaning) { return :accepted(:runway_range, meaning) }
   if weather.explain(text) is some(meaning) { return :accepted(:weather, meaning) }
+  if cloud.explain(text) is some(meaning) { return :accepted(:cloud, meaning) }
+  if air.explain_temperature(text) is some(meaning) { return :accepted(:temperature, meaning) }
+  if air.explain_pressure(text) is some(meaning) { return :accepted(:pressure, meaning) }
   fail Problem.unknown
 }
 

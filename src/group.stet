@@ -10,6 +10,9 @@ pub table Kind  | label: Str {
   visibility    | "Visibility"
   runway_range  | "Runway range"
   weather       | "Weather"
+  cloud         | "Clouds"
+  temperature   | "Temperature"
+  pressure      | "Pressure"
   trend         | "Forecast"
   remarks_start | "Remarks"
   remark        | "Remarks"

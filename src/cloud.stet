@@ -1,0 +1,56 @@
+// Cloud layers, such as BKN025CB, and vertical visibility, such as VV002.
+import ./digits
+import ./group { Problem }
+
+table Cover  | code: Str | words: Str {
+  few        | "FEW"     | "few clouds (up to 2 eighths of the sky)"
+  scattered  | "SCT"     | "scattered clouds (3 to 4 eighths of the sky)"
+  broken     | "BKN"     | "broken clouds (5 to 7 eighths of the sky)"
+  overcast   | "OVC"     | "overcast (the whole sky)"
+  unmeasured | "///"     | "clouds of unmeasured cover"
+}
+
+const malformed = "a cloud layer is its cover, three digits of height, and perhaps CB or TCU"
+
+pub fn explain(text: Str) -> Text? {
+  if whole_sky(text) is some(meaning) { return meaning }
+  if text.strip_prefix("VV") is some(field) {
+    feet = height(field) else fail Problem.corrupt("a vertical visibility is VV and three digits")
+    return "sky obscured, with vertical visibility of {feet}"
+  }
+
+  cover = try Cover.all.first_where(each => text.starts_with(each.code))
+  layer = explain_layer(cover, text.trim_prefix(cover.code))
+
+  // Any group can begin with slashes, so they don't show that this one was meant as a layer.
+  if layer is none and cover != :unmeasured { fail Problem.corrupt(malformed) }
+  layer
+}
+
+fn explain_layer(cover: Cover, field: Str) -> Text? {
+  base = try height(try field.slice(0, 3))
+  "{cover.words} at {base}{try type_clause(field[3..])}"
+}
+
+fn height(field: Str) -> Text? {
+  if field == "///" { return "an unmeasured height" }
+  hundreds = try digits.exactly(3, field)
+  "{if hundreds == 0 { "under 100" } else { (hundreds * 100).with_commas() }} feet above the ground"
+}
+
+table type_clause(suffix: Str) -> Str? {
+  ""    => ""
+  "CB"  => ", cumulonimbus"
+  "TCU" => ", towering cumulus"
+  "///" => ", type not observed"
+  else  => none
+}
+
+table whole_sky(text: Str) -> Str? {
+  "SKC"                   => "sky clear"
+  "CLR"                   => "no clouds detected below 12,000 feet"
+  "NSC"                   => "no significant clouds"
+  "NCD"                   => "no clouds detected"
+  "//////" or "/////////" => "not observed"
+  else                    => none
+}
