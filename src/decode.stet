@@ -4,17 +4,20 @@ import ./cloud
 import ./group { Problem, Reading }
 import ./heading
 import ./runway
+import ./trend
 import ./visibility
 import ./weather
 import ./wind
 
-// The heading runs up to the station, and the remarks from RMK to the end.
-pub type Section = heading | body | remarks
+// The heading runs up to the station, a forecast starts at a group such as TEMPO, and the remarks
+// run from RMK to the end.
+pub type Section = heading | body | forecast | remarks
 
 pub fn read_group(text: Str, section: Section) -> Reading {
   match section {
     :heading => read_in_heading(text)
     :body => read_in_body(text)
+    :forecast => read_in_forecast(text)
     :remarks => :accepted(:remark, text)
   }
 }
@@ -39,10 +42,20 @@ fn read_in_body(text: Str) -> Reading {
   keyword(text) else (read_coded(text) catch problem { :rejected(problem) })
 }
 
+// Says on each line that it's a forecast, so that nobody takes it for what was observed.
+fn read_in_forecast(text: Str) -> Reading {
+  match read_in_body(text) {
+    :accepted(kind, meaning) if kind is :wind | :visibility | :weather | :cloud =>
+      :accepted(kind, "forecast: {meaning}")
+    reading => reading
+  }
+}
+
 // Each `explain` returns none for a text that isn't its kind of group, and fails with a Problem for
 // one that is but can't be trusted. The first that knows the text decides.
 fn read_coded(text: Str) -> Reading {
   if heading.explain_time(text) is some(meaning) { return :accepted(:time, meaning) }
+  if trend.explain(text) is some(meaning) { return :accepted(:trend, meaning) }
   if wind.explain(text) is some(meaning) { return :accepted(:wind, meaning) }
   if visibility.explain(text) is some(meaning) { return :accepted(:visibility, meaning) }
   if runway.explain(text) is some(meaning) { return :accepted(:runway_range, meaning) }

@@ -45,7 +45,8 @@ fn next_section(section: Section, group: Group) -> Section {
   match group.reading {
     :rejected(_) | :accepted(:report_type | :correction, _) => section
     :accepted(:remarks_start | :remark, _) => :remarks
-    :accepted(_, _) => :body
+    :accepted(:trend, _) => :forecast
+    :accepted(_, _) => if section == :heading { :body } else { section }
   }
 }
 

@@ -26,6 +26,13 @@ test "a real station that only resembles another group is a station" {
   expect Report.parse("{code} 121251Z").station() == code
 }
 
+test "what follows a trend is called a forecast, even after a rejected group" {
+  groups = Report.parse("EGLL BR TEMPO ## 3000 FG").groups
+  expect describe(groups[1].reading) == "Weather: mist"
+  expect describe(groups[4].reading) == "Visibility: forecast: 3,000 meters"
+  expect describe(groups[5].reading) == "Weather: forecast: fog"
+}
+
 test "reading picks up again after a rejected group" {
   expect labels("METAX ## KJFK 991251Z AUTO") == "UNKNOWN UNKNOWN Station CORRUPT Status"
   expect Report.parse("METAX ## KJFK 991251Z AUTO").flagged_count() == 3
@@ -42,6 +49,7 @@ table Sample | text: Str {
   improper   | "11/2SM"
   no_unit    | "27010"
   weather    | "TSRA"
+  trend      | "TEMPO"
   remarks    | "RMK"
   noise      | "#"
 }
@@ -52,5 +60,27 @@ test "the other groups are read as if a rejected one weren't there" (samples: Li
     if not group.is_flagged() { continue }
     others = groups[..at] + groups[at + 1..]
     expect read_groups(others.map(other => other.text)) == others
+  }
+}
+
+const sound_reports: List<Text> = [
+  "METAR KJFK 121251Z AUTO 27015G25KT 240V300 1 1/2SM R04R/2000FT +TSRA BR BKN008CB 18/17 A2970",
+  "SPECI COR EGLL 010020Z VRB02MPS 0800 FZFG VV002 M01/M02 Q1013 BECMG TL0130 9999 NSW SCT010",
+]
+
+test "sound reports have no flags" {
+  expect Report.parse(each(sound_reports)).flagged_count() == 0
+}
+
+test "damage to one observed group changes no other" (position: u16, damage: Char) {
+  groups = Report.parse(each(sound_reports)).groups
+  at = Int(position) % groups.size
+  if groups[at].has_kind(:trend) { return }  // It starts a section.
+
+  var texts = groups.map(group => group.text)
+  texts[at].insert(Int(position) / groups.size % (texts[at].size + 1), "{damage}")
+  damaged = read_groups(texts)
+  if damaged[at].is_flagged() {
+    expect damaged[..at] == groups[..at] and damaged[at + 1..] == groups[at + 1..]
   }
 }
