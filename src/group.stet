@@ -43,6 +43,7 @@ pub fn Problem.explanation(self) -> Text {
 
 pub fn Group.is_flagged(self) -> Bool { @reading is :rejected(_) }
 
-pub fn Group.has_kind(self, kind: Kind) -> Bool {
-  @reading is :accepted(found, _) and found == kind
+// This is none for a rejected group.
+pub fn Group.kind(self) -> Kind? {
+  if @reading is :accepted(kind, _) { kind } else { none }
 }

@@ -1,9 +1,9 @@
 // Prints the groups of each report on standard input.
 import io
-import ./report { Report }
+import ./batch
 
 fn main() {
-  io.each_stdin_line(line => {
-    Console.print(Report.parse(line.utf8_lossy()).groups.map(group => group.text).join(" | "))
-  })
+  for report in batch.parse(io.read_stdin().utf8_lossy()) {
+    Console.print(report.groups.map(group => group.text).join(" | "))
+  }
 }

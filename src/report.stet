@@ -14,7 +14,7 @@ pub fn Report.parse(text: Str) -> Report {
 pub fn Report.text(self) -> Text { @groups.map(group => group.text).join(" ") }
 
 // This is none if the station is missing or was rejected.
-pub fn Report.station(self) -> Str? { @groups.first_where(group => group.has_kind(:station))?.text }
+pub fn Report.station(self) -> Str? { @groups.first_where(group => group.kind() == :station)?.text }
 
 pub fn Report.flagged_count(self) -> Int { @groups.count(group => group.is_flagged()) }
 

@@ -75,7 +75,7 @@ test "sound reports have no flags" {
 test "damage to one observed group changes no other" (position: u16, damage: Char) {
   groups = Report.parse(each(sound_reports)).groups
   at = Int(position) % groups.size
-  if groups[at].has_kind(:trend) { return }  // It starts a section.
+  if groups[at].kind() == :trend { return }  // It starts a section.
 
   var texts = groups.map(group => group.text)
   texts[at].insert(Int(position) / groups.size % (texts[at].size + 1), "{damage}")
