@@ -1,6 +1,6 @@
 // One report, read group by group.
 import ./decode { Section }
-import ./group { Group }
+import ./group { Group, Kind }
 import ./tokens
 
 pub data Report { groups: List<Group> }
@@ -13,10 +13,15 @@ pub fn Report.parse(text: Str) -> Report {
 
 pub fn Report.text(self) -> Text { @groups.map(group => group.text).join(" ") }
 
-// This is none if the station is missing or was rejected.
-pub fn Report.station(self) -> Str? { @groups.first_where(group => group.kind() == :station)?.text }
+// Returns the first accepted group of this kind.
+pub fn Report.text_of(self, kind: Kind) -> Str? {
+  @groups.first_where(group => group.kind() == kind)?.text
+}
 
-pub fn Report.flagged_count(self) -> Int { @groups.count(group => group.is_flagged()) }
+// This is none if the station is missing or was rejected.
+pub fn Report.station(self) -> Str? { @text_of(:station) }
+
+pub fn Report.flagged_groups(self) -> List<Group> { @groups.filter(group => group.is_flagged()) }
 
 fn read_groups(texts: [Text]) -> List<Group> {
   claim result.map(group => group.text) == texts

@@ -35,7 +35,7 @@ test "what follows a trend is called a forecast, even after a rejected group" {
 
 test "reading picks up again after a rejected group" {
   expect labels("METAX ## KJFK 991251Z AUTO") == "UNKNOWN UNKNOWN Station CORRUPT Status"
-  expect Report.parse("METAX ## KJFK 991251Z AUTO").flagged_count() == 3
+  expect Report.parse("METAX ## KJFK 991251Z AUTO").flagged_groups().size == 3
 }
 
 table Sample | text: Str {
@@ -69,7 +69,7 @@ const sound_reports: List<Text> = [
 ]
 
 test "sound reports have no flags" {
-  expect Report.parse(each(sound_reports)).flagged_count() == 0
+  expect Report.parse(each(sound_reports)).flagged_groups().size == 0
 }
 
 test "damage to one observed group changes no other" (position: u16, damage: Char) {

@@ -2,4 +2,4 @@
 # Tests the built program, $PROGRAM. It runs in an empty folder.
 set -eu
 
-test "$(echo 'KJFK  1 1/2SM BR' | "$PROGRAM")" = 'KJFK | 1 1/2SM | BR'
+echo 'KJFK  1 1/2SM BR' | "$PROGRAM" | grep -qF '1 1/2 statute miles'

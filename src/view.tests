@@ -1,0 +1,70 @@
+import ./batch
+
+const sample = """
+  KJFK 121251Z 27015G25KT  1 1/2SM RMK AO2 SLP132
+  K#AX 11/2SM R04R/2000V4000FT
+  """
+
+test "a report is explained group by group" {
+  expect explanation(batch.parse(sample), 0) == """
+    Report 1 of 2: KJFK
+    KJFK 121251Z 27015G25KT 1 1/2SM RMK AO2 SLP132
+
+      KJFK           Station      the ICAO code of the reporting station
+      121251Z        Time         day 12 of the month, at 12:51 UTC
+      27015G25KT     Wind         from 270 degrees true at 15 knots, gusting to 25
+      1 1/2SM        Visibility   1 1/2 statute miles
+      RMK            Remarks      the rest is remarks, which aren't decoded
+                                  AO2 SLP132
+
+    """
+}
+
+const second_flags = """
+  Report 2 of 2: no station
+  K#AX 11/2SM R04R/2000V4000FT
+
+  ! K#AX           UNKNOWN      doesn't have the form of any group that this
+                                program reads
+  ! 11/2SM         AMBIGUOUS    could be 1 1/2 miles with the space lost, or the
+                                fraction 11/2
+
+  """
+
+test "a rejected group is marked and explained, and the next is still read" {
+  expect explanation(batch.parse(sample), 1)
+    == second_flags
+      + "  R04R/2000V4000FT\n"
+      + "                 Runway range on runway 04 right, varying from 2,000 to 4,000\n"
+      + "                              feet\n"
+}
+
+test "the flagged view has only the flagged groups" {
+  expect flagged(batch.parse(sample)) == second_flags
+}
+
+test "the list" {
+  expect listing(batch.parse(sample)) == "1  KJFK  121251Z\n2  ????  no time  2 flagged\n"
+}
+
+table Piece  | text: Str | is_bad: Bool {
+  wind       | "27010KT" | false
+  mist       | "BR"      | false
+  line_break | "\n"      | false
+  improper   | "11/2SM"  | true
+  too_hot    | "99/10"   | true
+  noise      | "#"       | true
+}
+
+test "the flagged view marks every bad group, in order" (pieces: List<Piece>) {
+  page = flagged(batch.parse(pieces.map(piece => piece.text).join(" ")))
+  marked = page.lines().filter_map(line => line.strip_prefix("! ")?.cut(' ').0)
+  expect marked == pieces.filter(piece => piece.is_bad).map(piece => piece.text)
+}
+
+test "no control code that was copied reaches the screen" (noise: Text) {
+  control = each("\u{1b}[2J", "\u{7}", "\u{9b}", "\u{202e}", "\u{0}")
+  reports = batch.parse("{control} RA{control}{noise} KJFK RMK {control}\n{noise}")
+  pages = explanation(reports, 0) + flagged(reports) + listing(reports)
+  expect pages.char_list().all(char => char == '\n' or not char.is_unsafe_to_print())
+}
