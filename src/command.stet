@@ -1,0 +1,63 @@
+// The commands that the user types.
+
+pub table Verb | operand: Str | purpose: Str {
+  read         | ""           | "read the copied text again"
+  list         | ""           | "list the reports"
+  show         | "[N|all]"    | "explain the current report, report N or all of them"
+  next         | ""           | "explain the next report"
+  previous     | ""           | "explain the report before"
+  goto         | "STATION"    | "explain a station's reports"
+  flagged      | ""           | "show only the flagged groups"
+  help         | ""           | "show these commands"
+  quit         | ""           | "leave"
+}
+
+// What to look at, among the reports that have been read.
+pub type Request =
+  | list
+  | current
+  | number(Int)
+  | next
+  | previous
+  | station(Text)
+  | every_report
+  | flagged
+
+pub type Command = read | look(Request) | help | quit
+
+// Why a command wasn't carried out.
+pub data Refusal { message: Text }
+
+// Returns none for a blank line.
+pub fn parse(line: Str) -> Command? {
+  lowered = line.lower_ascii()
+  words = lowered.words().list()
+  name = try words.first()
+  verb = Verb.from_name(name)
+    else fail Refusal { message: "There's no such command. Type help to see them." }
+
+  match (verb, words[1..]) {
+    (:read, []) => :read
+    (:list, []) => :look(:list)
+    (:show, []) => :look(:current)
+    (:show, ["all"]) => :look(:every_report)
+    (:show, [number]) => :look(:number(number.parse_digits(10) else fail misuse(verb)))
+    (:next, []) => :look(:next)
+    (:previous, []) => :look(:previous)
+    (:goto, [station]) => :look(:station(station.upper_ascii()))
+    (:flagged, []) => :look(:flagged)
+    (:help, []) => :help
+    (:quit, []) => :quit
+    else => fail misuse(verb)
+  }
+}
+
+pub fn help() -> Text {
+  Verb.all.map(verb => "  {verb.usage().pad_end(14)}{verb.purpose}").join("\n")
+}
+
+fn misuse(verb: Verb) -> Refusal { Refusal { message: "Usage: {verb.usage()}" } }
+
+fn Verb.usage(self) -> Text {
+  if @operand.is_empty() { @name } else { "{@name} {@operand}" }
+}

@@ -1,0 +1,58 @@
+fn loaded() -> Session {
+  var session = Session.new()
+  summary = session.load("KJFK 10SM\nKLAX 11/2SM\nKJFK 3SM\nKSEA RMK KJFK")
+  expect summary == "Read 4 reports, with 1 flagged group."
+  session
+}
+
+// The title of each report that the request shows, such as "1 of 4: KJFK".
+fn Session.titles(edit self, request: Request) -> List<Text> {
+  page = @look(request)
+  page.lines().filter_map(line => line.strip_prefix("Report ")).map(title => "{title}")
+}
+
+test "stepping through the reports" {
+  var session = loaded()
+  expect session.look(:previous) fails Refusal { message: "There's no previous report." }
+  expect session.titles(:next) == ["1 of 4: KJFK"]
+  expect session.titles(:next) == ["2 of 4: KLAX"]
+  expect session.titles(:number(4)) == ["4 of 4: KSEA"]
+  expect session.look(:next) fails Refusal { message: "There's no next report." }
+  expect session.look(:number(each(0, 5))) fails Refusal {
+    message: "The reports are numbered from 1 to 4.",
+  }
+
+  expect session.titles(:previous) == ["3 of 4: KJFK"]
+  expect session.titles(:every_report).size == 4
+  expect session.titles(:flagged) == ["2 of 4: KLAX"]
+  expect session.titles(:current) == ["3 of 4: KJFK"]
+}
+
+test "going to a station shows all of its reports" {
+  var session = loaded()
+  expect session.titles(:station("KJFK")) == ["1 of 4: KJFK", "3 of 4: KJFK"]
+  expect session.look(:station("EGLL")) fails Refusal { message: "No report is from EGLL." }
+  expect session.titles(:next) == ["4 of 4: KSEA"]
+}
+
+test "reading again starts afresh" {
+  var session = loaded()
+  _ = session.look(:number(4))
+  expect session.load("EGLL 9999") == "Read 1 report, with 0 flagged groups."
+  expect session.titles(:current) == ["1 of 1: EGLL"]
+  expect session.look(:flagged) == "No group is flagged.\n"
+}
+
+test "a refused text leaves the reports as they were" {
+  var session = loaded()
+  expect session.load(each(" =\n", "EGLL".pad_end(1_000_001))) fails Refusal { .. }
+  expect session == loaded()
+}
+
+test "any requests get a page or a refusal" (requests: List<Request>, has_reports: Bool) {
+  var session = if has_reports { loaded() } else { Session.new() }
+  for request in requests {
+    page = session.look(request) catch Refusal(_) { continue }
+    expect has_reports and page.ends_with("\n")
+  }
+}
