@@ -1,11 +1,59 @@
-// Explains each report on standard input.
+// Reads the reports on the clipboard, and then answers commands about them.
+import cli
 import io
+import user
 import ./batch
-import ./view
+import ./command { Command, Refusal }
+import ./session { Session }
+
+// Spells out the aviation weather reports (METAR and SPECI) that are on the clipboard. Once it has
+// started, type help to see its commands.
+data Options {}
+
+Options is cli.Cli
 
 fn main() -> u8 {
-  copied = io.read_stdin() catch e { return io.report(1, "metar: {e}") }
-  reports = batch.parse(copied.utf8_lossy()) catch _ { return io.report(1, "metar: too long") }
-  for index in 0..reports.size { Console.print(view.explanation(reports, index)) }
+  _ = cli.read<Options>("metar") catch e { return cli.report(e) }
+  converse() catch e { return io.report(1, "metar: {e}") }
   0
+}
+
+fn converse() {
+  var reports = Session.new()
+  obey(:read, edit reports) catch Refusal(refusal) { io.print_error(refusal.message) }
+  Console.print("Type help to see the commands.")
+
+  var input = io.stdin()
+  while input.read_line() is some(line) {
+    {
+      typed = command.parse(line.utf8_lossy()) else continue
+      if typed is :quit { return }
+      obey(typed, edit reports)
+    } catch Refusal(refusal) {
+      io.print_error(refusal.message)
+    }
+  }
+}
+
+fn obey(typed: Command, edit reports: Session) {
+  match typed {
+    :read => Console.print(reports.load(read_clipboard()))
+    :look(request) => page(reports.look(request))
+    :help => Console.print(command.help())
+    :quit => {}
+  }
+}
+
+fn read_clipboard() -> Text {
+  match user.any_paste(batch.max_bytes) {
+    :pasted(text) => text
+    :empty => fail Refusal { message: "There's no text on the clipboard." }
+    :too_large => fail session.too_long()
+    :unavailable => fail Refusal { message: "The clipboard can't be read." }
+  }
+}
+
+// A pager that fails, or is ended by Ctrl-C, doesn't end the session.
+fn page(text: Str) {
+  user.any_pager(add => add(text)) catch e { fail Refusal { message: "The pager failed: {e}" } }
 }

@@ -1,0 +1,59 @@
+// These tests run the real main on a simulated machine, whose clipboard is a script for xclip.
+import exec { Script }
+import server/scenarios { CommandResult, run_command }
+
+with scenarios
+
+fn with_desktop(scene: fn()) {
+  scenarios.run(main, autostart: false, settings: ["DISPLAY=:0"], () => {
+    Exec.only_scripts = true
+    scene()
+  })
+}
+
+// Each call is what the next read of the clipboard finds.
+fn copy_text(text: Str) {
+  Exec.register_once("xclip", Script { steps: [:stdout(text)] })
+}
+
+const hint = "Type help to see the commands.\n"
+
+test "the clipboard is read at the start, and again when asked" {
+  with_desktop(() => {
+    copy_text("KJFK 121251Z 1 1/2SM\nKLAX 11/2SM")
+    copy_text("EGLL 9999")
+    expect run_command("", input: "list\n\nread\nlist\nquit\nlist\n") == CommandResult {
+      stdout: "Read 2 reports, with 1 flagged group.\n{hint}"
+        + "1  KJFK  121251Z\n2  KLAX  no time  1 flagged\n"
+        + "Read 1 report, with 0 flagged groups.\n1  EGLL  no time\n",
+    }
+  })
+}
+
+test "copied text over the limit is refused, and the earlier reports stay" {
+  with_desktop(() => {
+    copy_text("KJFK 10SM")
+    copy_text("EGLL".pad_end(1_000_001))
+    expect run_command("", input: "read\nlist\n") == CommandResult {
+      stdout: "Read 1 report, with 0 flagged groups.\n{hint}1  KJFK  no time\n",
+      stderr: "The copied text is longer than 1,000,000 bytes, so none of it was read.\n",
+    }
+  })
+}
+
+test "neither a missing clipboard nor a wrong command ends the session" {
+  with_desktop(() => {
+    expect run_command("", input: "fly\nnext\nhelp") == CommandResult {
+      stdout: "{hint}{command.help()}\n",
+      stderr: "The clipboard can't be read.\nThere's no such command. Type help to see them.\n"
+        + "No reports have been read. Copy some, and type read.\n",
+    }
+  })
+}
+
+test "the command line takes only --help" {
+  with_desktop(() => {
+    expect run_command("--help").stdout.contains("usage")
+    expect run_command("reports.txt").exit_code == 2
+  })
+}
