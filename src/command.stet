@@ -1,4 +1,5 @@
 // The commands that the user types.
+import extra/term_ui { Completions }
 
 pub table Verb | operand: Str | purpose: Str {
   read         | ""           | "read the copied text again"
@@ -50,6 +51,22 @@ pub fn parse(line: Str) -> Command? {
     (:quit, []) => :quit
     else => fail misuse(verb)
   }
+}
+
+// Offers the commands, or after "goto" the stations, that start with the word being typed.
+pub fn complete(typed: Str, stations: [Text]) -> Completions {
+  (before, word) = match typed.cut_last(' ') {
+    (start, some(last)) => (start.trim().lower_ascii(), last)
+    (only, none) => ("", only)
+  }
+
+  candidates = match before[..] {
+    "" => Verb.all.map(verb => "{verb.name}").filter(name => name.starts_with(word.lower_ascii()))
+    "goto" => stations.filter(station => station.starts_with(word.upper_ascii()))
+    else => []
+  }
+
+  Completions { start: typed.size - word.size, candidates }
 }
 
 pub fn help() -> Text {

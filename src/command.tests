@@ -22,3 +22,10 @@ test "mistakes" {
 
   expect parse("quit now") fails Refusal { message: "Usage: quit" }
 }
+
+test "completion" {
+  stations: List<Text> = ["KJFK", "EGLL", "KLAX"]
+  expect complete("FL", stations) == Completions { start: 0, candidates: ["flagged"] }
+  expect complete(" goto  k", stations) == Completions { start: 7, candidates: ["KJFK", "KLAX"] }
+  expect complete("show K", stations).candidates.is_empty()
+}

@@ -4,6 +4,7 @@ import io
 import user
 import ./batch
 import ./command { Command, Refusal }
+import ./keyboard { Keyboard }
 import ./session { Session }
 
 // Spells out the aviation weather reports (METAR and SPECI) that are on the clipboard. Once it has
@@ -23,10 +24,10 @@ fn converse() {
   obey(:read, edit reports) catch Refusal(refusal) { io.print_error(refusal.message) }
   Console.print("Type help to see the commands.")
 
-  var input = io.stdin()
-  while input.read_line() is some(line) {
+  var input = Keyboard.new()
+  while input.read_command(start => command.complete(start, reports.stations())) is some(line) {
     {
-      typed = command.parse(line.utf8_lossy()) else continue
+      typed = command.parse(line) else continue
       if typed is :quit { return }
       obey(typed, edit reports)
     } catch Refusal(refusal) {

@@ -1,6 +1,7 @@
 // These tests run the real main on a simulated machine, whose clipboard is a script for xclip.
 import exec { Script }
-import server/scenarios { CommandResult, run_command }
+import extra/tui
+import server/scenarios { CommandResult, HostProcess, becomes_true, run_command, start_command }
 
 with scenarios
 
@@ -55,5 +56,44 @@ test "the command line takes only --help" {
   with_desktop(() => {
     expect run_command("--help").stdout.contains("usage")
     expect run_command("reports.txt").exit_code == 2
+  })
+}
+
+fn screen(program: HostProcess) -> Text {
+  var pane = tui.Pane.new(80, 24, 0)
+  _ = pane.push(program.terminal_output().bytes)
+  pane.frame(0).text()
+}
+
+// Types the keys, and waits for the screen to show the text.
+fn press(program: HostProcess, keys: Str, expected: Str) {
+  program.type_text(keys)
+  expect becomes_true(1s, () => screen(program).contains(expected))
+}
+
+test "at a terminal, commands are completed and recalled" {
+  with_desktop(() => {
+    copy_text("KJFK 10SM\nKLAX 3SM")
+    program = start_command("PAGER=", has_terminal: true)
+    press(program, "", "metar>")
+    press(program, "go\t", "metar> goto")
+    press(program, " kl\t\r", "Report 2 of 2: KLAX")
+    press(program, "nonsense\u{3}", "nonsense")
+    press(program, "\u{1b}[A", "metar>")
+    expect becomes_true(1s, () => screen(program).count("goto") == 2)
+    program.type_text("\u{3}\u{4}")
+    expect program.wait_for_exit(1s) == 0
+  })
+}
+
+test "a pager that fails doesn't end the session" {
+  with_desktop(() => {
+    copy_text("KJFK 10SM")
+    Exec.register("/bin/sh", Script { code: 1, steps: [:read_to_end] })
+    program = start_command("PAGER=more", has_terminal: true)
+    press(program, "show\r", "The pager failed")
+    press(program, "help\r", "list the reports")
+    program.type_text("quit\r")
+    expect program.wait_for_exit(1s) == 0
   })
 }

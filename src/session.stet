@@ -33,6 +33,11 @@ pub fn too_long() -> Refusal {
   Refusal { message: "The copied text is longer than {limit} bytes, so none of it was read." }
 }
 
+// Lists each station once.
+pub fn Session.stations(self) -> List<Text> {
+  Set.of(@reports.filter_map(report => report.station()).map(code => "{code}")).keys()
+}
+
 // Returns the page that answers the request.
 pub fn Session.look(edit self, request: Request) -> Text {
   if @reports.is_empty() {
