@@ -3,6 +3,7 @@ import extra/term_ui { Completions }
 
 pub table Verb | operand: Str | purpose: Str {
   read         | ""           | "read the copied text again"
+  paste        | ""           | "paste the reports here, instead of using the clipboard"
   list         | ""           | "list the reports"
   show         | "[N|all]"    | "explain the current report, report N or all of them"
   next         | ""           | "explain the next report"
@@ -24,7 +25,7 @@ pub type Request =
   | every_report
   | flagged
 
-pub type Command = read | look(Request) | help | quit
+pub type Command = read | paste | look(Request) | help | quit
 
 // Why a command wasn't carried out.
 pub data Refusal { message: Text }
@@ -39,6 +40,7 @@ pub fn parse(line: Str) -> Command? {
 
   match (verb, words[1..]) {
     (:read, []) => :read
+    (:paste, []) => :paste
     (:list, []) => :look(:list)
     (:show, []) => :look(:current)
     (:show, ["all"]) => :look(:every_report)

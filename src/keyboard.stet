@@ -3,9 +3,11 @@ import io
 import screen_io
 import terminal
 import extra/prompt
-import extra/term_ui { Completions }
+import extra/term_ui { Completions, no_completions }
 
 pub type Keyboard { commands: prompt.Input, plain: io.Reader }
+
+pub type BlockTooLong {}
 
 pub fn Keyboard.new() -> Keyboard {
   Keyboard { commands: prompt.Input.new("metar> ", []), plain: io.stdin() }
@@ -20,6 +22,29 @@ pub fn Keyboard.read_command(edit self, complete: fn(Str) -> Completions) -> Tex
       :eof => return none
     }
   }
+}
+
+// Reads lines up to one that's just a full stop, or the end of the input. Returns none after
+// Ctrl-C. Fails if they come to more than `max_bytes`, but only once they've ended, so that the
+// rest of a long paste isn't taken for commands.
+pub fn Keyboard.read_block(edit self, max_bytes: Int) -> Text? {
+  var editor = prompt.Input.new("paste> ", []), block = "", is_too_long = false
+  loop {
+    // At a terminal, one entry may be many lines that were pasted together.
+    entry = match read_line(edit editor, edit @plain, no_completions) {
+      :text(typed) => typed
+      :interrupted => return none
+      :eof => break
+    }
+
+    is_last = entry == "." or entry.ends_with("\n.")
+    lines = if is_last { "{entry.trim_suffix(".")}" } else { "{entry}\n" }
+    if block.size + lines.size > max_bytes { is_too_long = true } else { block.add(lines) }
+    if is_last { break }
+  }
+
+  if is_too_long { fail BlockTooLong {} }
+  block
 }
 
 fn read_line(

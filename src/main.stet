@@ -20,25 +20,25 @@ fn main() -> u8 {
 }
 
 fn converse() {
-  var reports = Session.new()
-  obey(:read, edit reports) catch Refusal(refusal) { io.print_error(refusal.message) }
+  var reports = Session.new(), input = Keyboard.new()
+  obey(:read, edit reports, edit input) catch Refusal(refusal) { io.print_error(refusal.message) }
   Console.print("Type help to see the commands.")
 
-  var input = Keyboard.new()
   while input.read_command(start => command.complete(start, reports.stations())) is some(line) {
     {
       typed = command.parse(line) else continue
       if typed is :quit { return }
-      obey(typed, edit reports)
+      obey(typed, edit reports, edit input)
     } catch Refusal(refusal) {
       io.print_error(refusal.message)
     }
   }
 }
 
-fn obey(typed: Command, edit reports: Session) {
+fn obey(typed: Command, edit reports: Session, edit input: Keyboard) {
   match typed {
     :read => Console.print(reports.load(read_clipboard()))
+    :paste => if read_pasted(edit input) is some(text) { Console.print(reports.load(text)) }
     :look(request) => page(reports.look(request))
     :help => Console.print(command.help())
     :quit => {}
@@ -50,8 +50,15 @@ fn read_clipboard() -> Text {
     :pasted(text) => text
     :empty => fail Refusal { message: "There's no text on the clipboard." }
     :too_large => fail session.too_long()
-    :unavailable => fail Refusal { message: "The clipboard can't be read." }
+    :unavailable => fail Refusal {
+      message: "The clipboard can't be read. Type paste to paste the reports here.",
+    }
   }
+}
+
+fn read_pasted(edit input: Keyboard) -> Text? {
+  Console.print("Paste the reports, and then type a full stop on a line by itself.")
+  input.read_block(batch.max_bytes) catch keyboard.BlockTooLong(_) { fail session.too_long() }
 }
 
 // A pager that fails, or is ended by Ctrl-C, doesn't end the session.

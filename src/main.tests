@@ -46,7 +46,8 @@ test "neither a missing clipboard nor a wrong command ends the session" {
   with_desktop(() => {
     expect run_command("", input: "fly\nnext\nhelp") == CommandResult {
       stdout: "{hint}{command.help()}\n",
-      stderr: "The clipboard can't be read.\nThere's no such command. Type help to see them.\n"
+      stderr: "The clipboard can't be read. Type paste to paste the reports here.\n"
+        + "There's no such command. Type help to see them.\n"
         + "No reports have been read. Copy some, and type read.\n",
     }
   })
@@ -93,6 +94,38 @@ test "a pager that fails doesn't end the session" {
     program = start_command("PAGER=more", has_terminal: true)
     press(program, "show\r", "The pager failed")
     press(program, "help\r", "list the reports")
+    program.type_text("quit\r")
+    expect program.wait_for_exit(1s) == 0
+  })
+}
+
+test "reports can be pasted in, up to a full stop or the end of the input" {
+  with_desktop(() => {
+    output = run_command("", input: "paste\nKJFK 1\n  1/2SM\n.\nlist\npaste\nEGLL\nEGKK").stdout
+    expect output.contains("Read 1 report, with 0 flagged groups.\n1  KJFK  no time\n")
+    expect output.ends_with("Read 2 reports, with 0 flagged groups.\n")
+  })
+}
+
+test "a paste over the limit is refused whole, and none of it is taken for a command" {
+  with_desktop(() => {
+    copy_text("KJFK")
+    longest = "EGLL".pad_end(999_999) + "\n"
+    result = run_command("", input: "paste\n{longest}quit\n.\nlist\npaste\n{longest}.\nlist\n")
+    expect result.stderr
+      == "The copied text is longer than 1,000,000 bytes, so none of it was read.\n"
+    expect result.stdout.lines().filter(line => line.starts_with("1 "))
+      == ["1  KJFK  no time", "1  EGLL  no time"]
+  })
+}
+
+test "at a terminal, a paste of several lines is read, and Ctrl-C abandons one" {
+  with_desktop(() => {
+    program = start_command("PAGER=", has_terminal: true)
+    press(program, "paste\r", "paste>")
+    press(program, "\u{1b}[200~KJFK 10SM\rKLAX 3SM\r\u{1b}[201~.\r", "Read 2 reports")
+    press(program, "paste\rEGLL\r", "paste> EGLL")
+    press(program, "\u{3}list\r", "2  KLAX")
     program.type_text("quit\r")
     expect program.wait_for_exit(1s) == 0
   })
