@@ -78,6 +78,7 @@ const cavok_meaning = "10 kilometers or more, with no significant weather, no cu
 table keyword(text: Str) -> Reading? {
   "COR" or "CCA" or "CCB" or "CCC" => :accepted(:correction, "corrects an earlier report")
   "AUTO"                           => :accepted(:status, "fully automated, with no human observer")
+  "$"                              => :accepted(:status, "the station's equipment needs maintenance")
   "NIL"                            => :accepted(:status, "the report is missing")
   "CAVOK"                          => :accepted(:visibility, cavok_meaning)
   "RMK"                            => :accepted(:remarks_start, "the rest is remarks, which aren't decoded")

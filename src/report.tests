@@ -64,7 +64,7 @@ test "the other groups are read as if a rejected one weren't there" (samples: Li
 }
 
 const sound_reports: List<Text> = [
-  "METAR KJFK 121251Z AUTO 27015G25KT 240V300 1 1/2SM R04R/2000FT +TSRA BR BKN008CB 18/17 A2970",
+  "METAR KJFK 121251Z AUTO 27015G25KT 240V300 1 1/2SM R04R/2000FT +TSRA BR BKN008CB 18/17 A2970 $",
   "SPECI COR EGLL 010020Z VRB02MPS 0800 FZFG VV002 M01/M02 Q1013 BECMG TL0130 9999 NSW SCT010",
 ]
 

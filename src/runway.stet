@@ -7,9 +7,18 @@ const malformed = "a runway visual range is R, a runway, a slash and four digits
 pub fn explain(text: Str) -> Text? {
   (runway, some(field)) = (try text.strip_prefix("R")).cut('/') else return none
   number = try digits.exactly(2, try runway.slice(0, 2))
+  if is_runway_state(field) { return none }
+
   side = side_name(runway[2..]) else fail Problem.corrupt(malformed)
   if not (1 <= number <= 36) { fail Problem.corrupt("runways are numbered from 01 to 36") }
   "on runway {number.zero_pad(2)}{side}, {explain_range(field)}"
+}
+
+// The state of a runway's surface, such as R24L/290050, starts the same way. It isn't decoded, but
+// it isn't a corrupt visual range either.
+fn is_runway_state(field: Str) -> Bool {
+  field.size == 6
+    and (field.starts_with("CLRD") or field.bytes.all(byte => byte is '0'..='9' | '/'))
 }
 
 fn explain_range(field: Str) -> Text {

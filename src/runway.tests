@@ -14,3 +14,7 @@ test "runway visual ranges that can't be right" {
   expect explained("R04/4000V2000FT") == "CORRUPT: the lowest range is above the highest"
   expect explained(each("R04X/2000", "R04/200FT", "R04/", "R04/2000V")) == "CORRUPT: {malformed}"
 }
+
+test "the state of a runway's surface isn't called corrupt" {
+  expect explained(each("R24L/290050", "R88/CLRD70", "R06/8///95")).starts_with("UNKNOWN")
+}
