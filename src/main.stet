@@ -1,4 +1,6 @@
 // Reads the reports on the clipboard, and then answers commands about them.
+must only panic explicitly
+
 import cli
 import io
 import user

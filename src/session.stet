@@ -23,7 +23,7 @@ pub fn Session.load(edit self, copied: Str) -> Text {
   }
 
   self = Session { reports }
-  flags = @reports.sum(report => report.flagged_groups().size)
+  flags = @reports.flat_map(report => report.flagged_groups()).size
   "Read {@reports.size.with_noun("report", "reports")}, "
     + "with {flags.with_noun("flagged group", "flagged groups")}."
 }

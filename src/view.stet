@@ -11,7 +11,9 @@ const label_width = 12
 const explanation_width = 50
 
 // Explains each group of the report at this index.
-pub fn explanation(reports: [Report], index: Int) -> Text {
+pub fn explanation(reports: [Report], index: Size) -> Text {
+  require index < reports.size
+
   groups = reports[index].groups
   var page = title(reports, index) + "\n"
   for group in groups {
@@ -51,7 +53,9 @@ pub fn listing(reports: [Report]) -> Text {
   page
 }
 
-fn title(reports: [Report], index: Int) -> Text {
+fn title(reports: [Report], index: Size) -> Text {
+  require index < reports.size
+
   report = reports[index]
   station = report.station() else "no station"
   "Report {index + 1} of {reports.size}: {station}\n{printable(report.text())}\n"
