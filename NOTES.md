@@ -24,3 +24,26 @@
 5. A group that's corrupt, or could mean two things, is marked and explained, and never guessed at.
    When I ask for the flagged groups I see all of them, and no others.
 6. Whatever I copied, it can't send control codes to my terminal.
+
+## Other rules
+- A report ends at `=` or with its line. A line that's indented further than the report's first
+  continues it, unless it has a heading of its own: `METAR`, `SPECI`, a time, or a station and then a
+  time, a status or a wind. A wrapped line that isn't indented is a report with no station.
+- The station is the first four-character code in a report, if no accepted group but `METAR`, `SPECI`
+  or a correction comes before it. One that's also valid weather, such as `TSRA`, is ambiguous.
+- The order of the other groups isn't checked, and nor is a repeat. Reports have to be in capitals.
+- Remarks, from `RMK` on, are shown as they are, and are never flagged.
+- Wind, visibility, weather and clouds after a trend such as `TEMPO` are labeled as a forecast.
+- A group of a kind that isn't decoded, such as wind shear or a runway's state, is flagged as unknown.
+- These are ambiguous: `11/2SM`, a lone `1` or `1/2`, a wind from `000` that isn't calm, and four
+  digits that aren't a step of visibility in meters, such as `2992`.
+- These are corrupt, though they have the right form: a direction that isn't in tens or is past 360, a
+  gust that isn't above the wind, a fraction that reports don't use, over 15 miles that isn't in
+  fives, weather codes that can't go together, a dew point above the temperature, a temperature
+  outside -90 to 60 °C, and a pressure outside 25.00 to 32.50 inches or 850 to 1100 hectopascals.
+- The clipboard is read at the start and on `read`, and at no other time. If it's empty, unreadable or
+  too long, the earlier reports stay.
+- After `goto`, the current report is the station's last. `list`, `show all` and `flagged` don't
+  change it.
+- The history of commands lasts for one run, and nothing is saved.
+- A refused command is reported on standard error, and doesn't change the exit code.
