@@ -45,8 +45,8 @@ After its opening messages, that prints:
   the report, and no other words are ever joined.
 - Within a report, a group's reading depends only on its own text and the accepted groups before it,
   so a rejected group never changes it.
-- Text over the limit is refused when it's handed to the reader, no other text is refused for its
-  length there, and a refusal leaves the reports and your place in them as they were.
+- Text over the limit is never split into reports, and a refused text leaves the earlier reports and
+  your place in them as they were. Fetching the text is only tested.
 - No index, slice or sum in this program's own code goes out of range.
 
 ## What's only tested

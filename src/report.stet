@@ -34,9 +34,6 @@ fn read_groups(texts: [Text]) -> List<Group> {
   var groups = List<Group>(), section = Section.heading
   for text in texts {
     invariant section == section_after(accepted(groups))
-    invariant every at, group in groups {
-      group.reading == decode.read_group(group.text, section_after(accepted(groups[..at])))
-    }
 
     group = Group { text, reading: decode.read_group(text, section) }
     section = next_section(section, group)

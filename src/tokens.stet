@@ -12,6 +12,7 @@ pub fn split(report: Str) -> List<Text> {
   words = report.words().list()
   var tokens = List<Text>()
   for at, word in words {
+    // A space goes before the word, whether it joins the last token or starts a new one.
     invariant tokens.join(" ") == words[..at].join(" ") and tokens.is_empty() == (at == 0)
 
     if edit tokens.last() is some(previous) and belong_together(previous, word) {
