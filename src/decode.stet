@@ -14,6 +14,12 @@ import ./wind
 pub type Section = heading | body | forecast | remarks
 
 pub fn read_group(text: Str, section: Section) -> Reading {
+  // Everything in the remarks is a remark, and nothing else is.
+  claim (section == :remarks) == (result is :accepted(:remark, _))
+
+  // Only a code in the heading is taken for the station.
+  claim if result is :accepted(:station, _) { section == :heading and heading.is_station(text) }
+
   match section {
     :heading => read_in_heading(text)
     :body => read_in_body(text)

@@ -1,9 +1,21 @@
 // One report, read group by group.
+part proofs/report
+
 import ./decode { Section }
 import ./group { Group, Kind }
 import ./tokens
 
-pub data Report { groups: List<Group> }
+pub type Report { pub readonly groups: List<Group> }
+  // Words are only ever joined as a whole number and a fraction, and those two always are.
+  claim every group in @groups {
+    not group.text.has(' ') or tokens.is_split_visibility(group.text)
+  }
+  claim every at in 1..@groups.size {
+    not tokens.is_whole_and_fraction(@groups[at - 1].text, @groups[at].text)
+  }
+
+  // A group's reading depends on its own text and on the accepted groups before it, and no others.
+  claim is_read_in_order(@groups)
 
 pub fn Report.parse(text: Str) -> Report {
   claim result.groups.map(group => group.text).join(" ") == text.words().list().join(" ")
@@ -25,11 +37,7 @@ pub fn Report.flagged_groups(self) -> List<Group> { @groups.filter(group => grou
 
 fn read_groups(texts: [Text]) -> List<Group> {
   claim result.map(group => group.text) == texts
-
-  // A group's reading depends on its own text and on the accepted groups before it, and no others.
-  claim every at, group in result {
-    group.reading == decode.read_group(group.text, section_after(accepted(result[..at])))
-  }
+  claim is_read_in_order(result)
 
   var groups = List<Group>(), section = Section.heading
   for text in texts {
@@ -52,11 +60,37 @@ fn next_section(section: Section, group: Group) -> Section {
   }
 }
 
+// Rule 3: take a rejected group out of a report, and each of the others is read just as it was.
+pub proof fn rejected_group_changes_no_other(report: Report, at: Size, shorter: Report) {
+  require at < report.groups.size and report.groups[at].is_flagged()
+  require shorter.groups.map(group => group.text)
+    == report.groups.without(at).map(group => group.text)
+
+  claim shorter.groups == report.groups.without(at)
+
+  still_in_order_without(report.groups, at)
+  texts_decide_readings(shorter.groups, report.groups.without(at))
+}
+
+spec fn is_read_in_order(groups: [Group]) -> Bool {
+  every at, group in groups {
+    group.reading == decode.read_group(group.text, section_after(accepted(groups[..at])))
+  }
+}
+
 spec fn accepted(groups: [Group]) -> [Group] {
   groups.filter(group => group.reading is :accepted(_, _))
 }
 
+// The claims' own account of where each section starts, which doesn't use `next_section`.
 spec fn section_after(groups: [Group]) -> Section {
-  last = groups.last() else return :heading
-  next_section(section_after(groups[..groups.size - 1]), last)
+  if groups.any(group => group.reading is :accepted(:remarks_start, _)) {
+    :remarks
+  } else if groups.any(group => group.reading is :accepted(:trend, _)) {
+    :forecast
+  } else if groups.all(group => group.reading is :accepted(:report_type | :correction, _)) {
+    :heading
+  } else {
+    :body
+  }
 }

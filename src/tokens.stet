@@ -43,11 +43,11 @@ fn is_number(word: Str) -> Bool {
 }
 
 // The claims' own account of the words that may be joined.
-spec fn is_split_visibility(token: [u8]) -> Bool {
+pub spec fn is_split_visibility(token: [u8]) -> Bool {
   token.cut(' ') is (whole, some(fraction)) and is_whole_and_fraction(whole, fraction)
 }
 
-spec fn is_whole_and_fraction(whole: [u8], fraction: [u8]) -> Bool {
+pub spec fn is_whole_and_fraction(whole: [u8], fraction: [u8]) -> Bool {
   is_digits(whole)
     and whole.size <= 2
     and fraction.ends_with("SM")

@@ -1,0 +1,23 @@
+// Lemmas for the proof that a rejected group changes no other.
+part of report
+
+proof fn still_in_order_without(groups: [Group], at: Int) {
+  require is_read_in_order(groups), 0 <= at < groups.size, groups[at].reading is :rejected(_)
+  claim is_read_in_order(groups.without(at))
+
+  spec others = groups.without(at)
+  prove every n in at..others.size { accepted(others[..n]) == accepted(groups[..n + 1]) } by {
+    prove others[..n] == groups[..at] + groups[at + 1..n + 1]
+    prove groups[..n + 1] == groups[..at] + [groups[at]] + groups[at + 1..n + 1]
+  }
+
+  prove every n in 0..at { others[..n] == groups[..n] }
+}
+
+proof fn texts_decide_readings(a: [Group], b: [Group]) {
+  require is_read_in_order(a), is_read_in_order(b)
+  require a.map(group => group.text) == b.map(group => group.text)
+  claim a == b
+
+  if a.size > 0 { texts_decide_readings(a[..a.size - 1], b[..b.size - 1]) }
+}
