@@ -10,7 +10,9 @@
   spoil a good one, against rule 3.
 - **What does "never changes how the group after it is read" compare with?** It's taken to mean that
   the other groups are read as if the rejected one weren't there. So after a corrupt `RMK`, the
-  remarks are read as ordinary groups, and most of them are flagged.
+  remarks are read as ordinary groups, and most of them are flagged. It also means that no other
+  group moves to another report. The layout still counts: a line that holds only a rejected group is
+  a line like any other. And in `1 # 1/2SM` the number isn't joined to the fraction, by rule 2.
 - **What counts as a space?** Tabs, no-break spaces and the line breaks of a wrapped report do too.
   The spaces around a report, and an `=` that ends it, aren't part of its text.
 
@@ -27,8 +29,12 @@
 
 ## Other rules
 - A report ends at `=` or with its line. A line that's indented further than the report's first
-  continues it, unless it has a heading of its own: `METAR`, `SPECI`, a time, or a station and then a
-  time, a status or a wind. A wrapped line that isn't indented is a report with no station.
+  continues it, unless it has a heading of its own. A wrapped line that isn't indented is a report
+  with no station.
+- To find an indented line's heading, four-character codes, corrections, `METAR`, `SPECI` and rejected
+  groups are passed over. The line is a new report if the next group is a time, or is a status or a
+  wind and a station was passed. Otherwise a new report starts at a `METAR` or `SPECI` that was
+  passed, and the groups before that stay with the report above.
 - The station is the first four-character code in a report, if no accepted group but `METAR`, `SPECI`
   or a correction comes before it. One that's also valid weather, such as `TSRA`, is ambiguous.
 - The order of the other groups isn't checked, and nor is a repeat. Reports have to be in capitals.

@@ -1,5 +1,7 @@
 // Splits a block of copied text into reports.
+import ./continuation
 import ./report { Report }
+import ./tokens
 
 pub const max_bytes = 1_000_000
 
@@ -35,8 +37,14 @@ fn report_texts(text: Str) -> List<Text> {
       if piece.is_blank() { continue }
 
       // A selection often leaves out the first line's indent, so an indent alone isn't enough.
-      if open_indent is some(first) and indent > first and not has_heading(piece) {
-        texts[texts.size - 1].add(piece)
+      if open_indent is some(first) and indent > first {
+        groups = tokens.split(piece)
+        carried = continuation.carried_over(groups)
+        texts[texts.size - 1].add(" " + groups[..carried].join(" "))
+        if carried < groups.size {
+          texts.push(groups[carried..].join(" "))
+          open_indent = indent
+        }
       } else {
         texts.push(piece)
         open_indent = indent
@@ -45,11 +53,4 @@ fn report_texts(text: Str) -> List<Text> {
   }
 
   texts
-}
-
-// Only accepted groups count, so a rejected one can't move the groups after it to another report.
-fn has_heading(line: Str) -> Bool {
-  kinds =
-    Report.parse(line).groups.filter_map(group => group.kind()).filter(kind => kind != :correction)
-  kinds is [:report_type | :time, ..] | [:station, :time | :status | :wind, ..]
 }

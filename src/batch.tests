@@ -1,3 +1,5 @@
+import ./group { Group }
+
 fn texts(copied: Str) -> List<Text> { parse(copied).map(report => report.text()) }
 
 test "each line is a report" {
@@ -23,6 +25,77 @@ test "an indented line with a heading of its own is a new report, even if that's
 
 test "a rejected group doesn't start a report" {
   expect texts("KJFK\n  12Z TSRA") == ["KJFK 12Z TSRA"]
+}
+
+test "a stray code doesn't hide the heading after it" {
+  expect texts("KJFK 3SM\n  ABCD METAR KLAX 10SM") == ["KJFK 3SM ABCD", "METAR KLAX 10SM"]
+  expect texts("KJFK 3SM\n  TSRX TSRA KLAX 27010KT") == ["KJFK 3SM", "TSRX TSRA KLAX 27010KT"]
+  expect texts("KJFK 3SM\n  KLAX METAR 121253Z") == ["KJFK 3SM", "KLAX METAR 121253Z"]
+}
+
+// One of each sort of group that bears on where a report starts.
+table Sample | text: Str {
+  metar      | "METAR"
+  corrected  | "COR"
+  code       | "KLAX"
+  weather    | "TSRA"
+  time       | "121253Z"
+  wind       | "27010KT"
+  mist       | "BR"
+  remarks    | "RMK"
+  bad_time   | "991253Z"
+}
+
+type Indent = Size where it <= 2
+
+data Line { indent: Indent, groups: List<Sample>, has_end: Bool = false }
+
+// Each group with its reading, and the number of the report that it's in.
+fn placed_groups(lines: [Line]) -> List<(Int, Group)> {
+  var copied = "", placed = List<(Int, Group)>()
+  for line in lines {
+    copied.add(" ".repeat(line.indent) + line.groups.map(group => group.text).join(" "))
+    copied.add(if line.has_end { "=\n" } else { "\n" })
+  }
+
+  for number, report in parse(copied) {
+    for group in report.groups { placed.push((number, group)) }
+  }
+
+  placed
+}
+
+// Takes out each rejected group in turn, unless that would leave a blank line, which ends a report.
+fn expect_no_rejected_group_matters(lines: [Line]) {
+  placed = placed_groups(lines)
+  var position = 0
+  for row, line in lines {
+    for at in 0..line.groups.size {
+      if placed[position].1.is_flagged() and line.groups.size > 1 {
+        var shorter = copy lines
+        shorter[row].groups.remove(at)
+        expect placed_groups(shorter) == placed[..position] + placed[position + 1..]
+      }
+
+      position += 1
+    }
+  }
+}
+
+test "no rejected group moves or changes another, in any indented line of up to four groups" {
+  above = Line { indent: 0, groups: [each(Sample.metar, Sample.code, Sample.remarks)] }
+  var groups: List<List<Sample>> = [[]]
+  for _ in 0..4 {
+    groups = groups.flat_map(start => Sample.all.map(last => start + [last]))
+    for indented in groups {
+      below = Line { indent: 1, groups: [:weather] }
+      expect_no_rejected_group_matters([above, Line { indent: 1, groups: indented }, below])
+    }
+  }
+}
+
+test "no rejected group moves or changes another, in any layout" (lines: List<Line>) {
+  expect_no_rejected_group_matters(lines)
 }
 
 test "a web page's spaces and a byte-order mark" {
