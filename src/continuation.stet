@@ -1,5 +1,8 @@
 // Decides whether an indented line continues the report above it, or starts one of its own.
-import ./decode
+part proofs/continuation
+
+import ./decode { Section }
+import ./report { Report }
 
 // What a group says about a heading. Each group is judged by itself, since one that's rejected in
 // the report above, such as a stray code, mustn't hide a heading that comes after it.
@@ -7,6 +10,10 @@ type Clue = nothing | report_type | station | time | status_or_wind | other
 
 // Returns how many of the line's groups belong to the report above. The rest start a new one.
 pub fn carried_over(line: [Text]) -> Size {
+  claim result <= line.size
+  claim every text in line { clue(text) returns _ }
+  claim result == carried(line.map(text => clue(text)))
+
   clues = line.map(text => clue(text))
   end = clues.find_where(each => each is :time | :status_or_wind | :other) else clues.size
   has_heading = match clues.get(end) {
@@ -26,5 +33,56 @@ fn clue(text: Str) -> Clue {
     :accepted(:time, _) => :time
     :accepted(:status | :wind, _) => :status_or_wind
     :accepted(_, _) => :other
+  }
+}
+
+// Rule 3, for a group that stays with the report above and is rejected there, in whatever section:
+// without it, the line is divided between the same two groups.
+pub proof fn rejected_above_moves_no_other(
+  line: [Text],
+  at: Size,
+  section: Section,
+  shorter: [Text],
+) {
+  require at < carried_over(line) and decode.read_group(line[at], section) is :rejected(_)
+  require shorter == line.without(at)
+
+  claim carried_over(shorter) == carried_over(line) - 1
+
+  spec clues = line.map(text => clue(text))
+  prove shorter.map(text => clue(text)) == clues.without(at)
+  prove clues[at] is :nothing | :report_type | :station
+  carried_without(clues, at)
+}
+
+// The same, for a group that's rejected in the report that the line starts.
+pub proof fn rejected_below_moves_no_other(line: [Text], at: Size, below: Report, shorter: [Text]) {
+  require carried_over(line) <= at < line.size
+  require line[carried_over(line)..=at].is_prefix_of(below.groups.map(group => group.text))
+  require below.groups[at - carried_over(line)].is_flagged()
+  require shorter == line.without(at)
+
+  claim carried_over(shorter) == carried_over(line)
+
+  spec clues = line.map(text => clue(text))
+  spec start = carried_over(line)
+  prove shorter.map(text => clue(text)) == clues.without(at)
+  prove every n in start..=at { below.groups[n - start].text == line[n] }
+  prove every n in 0..=at - start { below.groups[n].text == line[start + n] }
+  rejected_late(below, at - start)
+  prove clues[at] == :nothing or any n in start..at { clues[n] is not :nothing | :report_type }
+  carried_without(clues, at)
+}
+
+spec fn decides(clue: Clue) -> Bool { clue is :time | :status_or_wind | :other }
+
+// The claims' own account of where a line is divided.
+spec fn carried(clues: [Clue]) -> Int {
+  end = clues.find_where(each => decides(each)) else clues.size
+  if end < clues.size
+      and (clues[end] == :time or (clues[end] == :status_or_wind and clues[..end].has(:station))) {
+    0
+  } else {
+    clues[..end].find(:report_type) else clues.size
   }
 }

@@ -20,6 +20,12 @@ pub fn read_group(text: Str, section: Section) -> Reading {
   // Only a code in the heading is taken for the station.
   claim if result is :accepted(:station, _) { section == :heading and heading.is_station(text) }
 
+  // Only a report's type and its station are accepted in the heading and rejected later.
+  claim if section == :heading { result == read_in_heading(text) }
+  claim if result is :rejected(_) {
+    read_in_heading(text) is :rejected(_) | :accepted(:report_type | :station, _)
+  }
+
   match section {
     :heading => read_in_heading(text)
     :body => read_in_body(text)

@@ -74,7 +74,9 @@ pub proof fn rejected_group_changes_no_other(report: Report, at: Size, shorter: 
 
 spec fn is_read_in_order(groups: [Group]) -> Bool {
   every at, group in groups {
-    group.reading == decode.read_group(group.text, section_after(accepted(groups[..at])))
+    section = section_after(accepted(groups[..at]))
+    decode.read_group(group.text, section) returns _
+      and group.reading == decode.read_group(group.text, section)
   }
 }
 
