@@ -2,6 +2,7 @@
 import ./continuation
 import ./report { Report }
 import ./tokens
+import ./words
 
 pub const max_bytes = 1_000_000
 
@@ -11,46 +12,126 @@ pub fn parse(copied: Str) -> List<Report> {
   // Text over the limit is refused, and no other text is.
   claim fails == (copied.size > 1_000_000)
 
+  // Every copied word is in a report, once and in order, and the reports have no other words.
+  claim if succeeds { words_in(result) == copied_words(copied) }
+
   if copied.size > max_bytes { fail TooLong {} }
-  report_texts(with_plain_spaces(copied)).map(text => Report.parse(text))
+  texts = report_texts(with_plain_line_ends(with_plain_spaces(copied.trim_prefix("\u{feff}"))))
+  reports = texts.map(text => Report.parse(text))
+  prove every at, text in texts { report_words(reports[at]) == words.of(text) } by {
+    words.of_respaced(text)
+    words.of_joined(reports[at].groups.map(group => group.text))
+  }
+
+  proof flat_map_same(reports, report => report_words(report), texts, text => words.of(text))
+  reports
 }
 
-// Text from a web page may have no-break spaces, and text from a terminal may end its lines in CR.
+// Text from a web page may have no-break spaces.
 fn with_plain_spaces(copied: Str) -> Text {
+  claim result == spaced(copied.chars.remaining())
+
   var plain = ""
-  for char in copied.replace("\r\n", "\n").chars {
-    plain.push_char(if char is '\n' | '\r' { '\n' } else if char.is_space() { ' ' } else { char })
+  for char in copied.chars {
+    invariant plain.bytes + spaced(_rest.chars.remaining()) == spaced(copied.chars.remaining())
+
+    plain.push_char(if char.is_space() and char is not '\n' | '\r' { ' ' } else { char })
   }
 
   plain
 }
 
+// Text from a terminal may end its lines in CR.
+fn with_plain_line_ends(text: Str) -> Text {
+  claim words.of(result) == words.of(text) by {
+    words.of_line_feeds(text, "\r\n")
+    words.of_line_feeds(text.bytes.replace("\r\n", "\n"), "\r")
+  }
+
+  text.replace("\r\n", "\n").replace("\r", "\n")
+}
+
 // A report ends at an "=" or with its line, unless the next line is indented further than its
 // first.
 fn report_texts(text: Str) -> List<Text> {
+  claim words_of_all(result) == words.of(text)
+
   var texts = List<Text>()
   var open_indent: Int? = none  // The indent of the last report, while a line could continue it.
-  for line in text.lines() {
+  lines = text.split('\n').list()
+  for row, line in lines {
+    invariant words_of_all(texts) == words_of_all(lines[..row])
+
     indent = line.size - line.trim_start().size
-    for at, piece in line.split('=').list() {
+    pieces = line.split('=').list()
+    for at, piece in pieces {
+      invariant words_of_all(texts) == words_of_all(lines[..row]) + words_of_all(pieces[..at])
+
       if at > 0 or piece.is_blank() { open_indent = none }
-      if piece.is_blank() { continue }
+      if piece.is_blank() {
+        proof words.of_blank(piece)
+        continue
+      }
 
       // A selection often leaves out the first line's indent, so an indent alone isn't enough.
       if open_indent is some(first) and indent > first {
-        groups = tokens.split(piece)
-        carried = continuation.carried_over(groups)
-        texts[texts.size - 1].add(" " + groups[..carried].join(" "))
-        if carried < groups.size {
-          texts.push(groups[carried..].join(" "))
-          open_indent = indent
-        }
+        if continue_report(edit texts, piece) { open_indent = indent }
       } else {
         texts.push(piece)
         open_indent = indent
       }
     }
+
+    proof words.of_parts(line, '=')
   }
 
+  proof words.of_parts(text, '\n')
   texts
 }
+
+// Adds an indented line to the last report, as far as any heading. Returns true if there was one.
+fn continue_report(edit texts: List<Text>, line: Str) -> Bool {
+  require not texts.is_empty()
+  claim words_of_all(texts) == words_of_all(old texts) + words.of(line)
+  claim not texts.is_empty()
+
+  groups = tokens.split(line)
+  carried = continuation.carried_over(groups)
+  above = groups[..carried].join(" ")
+  below = groups[carried..].join(" ")
+  prove words.of(above) + words.of(below) == words.of(line) by {
+    words.of_respaced(line)
+    words.of_joined(groups)
+    words.of_joined(groups[..carried])
+    words.of_joined(groups[carried..])
+  }
+
+  last = texts.size - 1
+  proof words.around(texts[last], ' ', above)
+  prove words_of_all(texts) == words_of_all(texts[..last]) + words.of(texts[last])
+  texts[last].add(" {above}")
+  prove texts[..last] == (old texts)[..last]
+  prove words_of_all(texts) == words_of_all(texts[..last]) + words.of(texts[last])
+  prove words_of_all(texts) == words_of_all(old texts) + words.of(above)
+  if carried < groups.size { texts.push(below) }
+  carried < groups.size
+}
+
+// The words of a copied text, which any kind of space divides. A byte-order mark isn't part of it.
+pub spec fn copied_words(copied: Str) -> [[u8]] {
+  words.of(spaced(copied.trim_prefix("\u{feff}").chars.remaining()))
+}
+
+spec fn spaced(chars: [Char]) -> [u8] {
+  chars.flat_map(char => if char is '\n' | '\r' or not char.is_space() { "{char}" } else { " " })
+}
+
+pub spec fn words_in(reports: [Report]) -> [[u8]] {
+  reports.flat_map(report => report_words(report))
+}
+
+spec fn report_words(report: Report) -> [[u8]] {
+  words_of_all(report.groups.map(group => group.text))
+}
+
+spec fn words_of_all(texts: [[u8]]) -> [[u8]] { texts.flat_map(text => words.of(text)) }

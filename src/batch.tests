@@ -102,6 +102,10 @@ test "a web page's spaces and a byte-order mark" {
   expect texts("\u{feff}KJFK\u{a0}1\u{a0}\u{a0}1/2SM") == ["KJFK 1 1/2SM"]
 }
 
+test "a line of zero-width characters is blank" {
+  expect texts("KJFK\n \u{200b}\n  BR=\u{feff}") == ["KJFK", "BR"]
+}
+
 test "text is read whole up to the limit, and refused past it" {
   longest = "KJFK".pad_end(max_bytes - 2) + "BR"
   expect texts(longest) == ["KJFK BR"]

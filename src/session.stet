@@ -17,6 +17,11 @@ pub fn Session.load(edit self, copied: Str) -> Text {
   claim if copied.size > 1_000_000 { fails }
   claim if fails { identical(self, old self) }
 
+  // Any other text that has a word is accepted, and all of its words are kept, once and in order.
+  claim if copied.size <= 1_000_000 and batch.copied_words(copied).size > 0 { succeeds }
+  claim if succeeds { batch.words_in(@reports) == batch.copied_words(copied) }
+  claim if succeeds { @reports == batch.parse(copied) and @current is none }
+
   reports = batch.parse(copied) catch batch.TooLong(_) { fail too_long() }
   if reports.is_empty() {
     fail Refusal { message: "The copied text has no reports in it." }
