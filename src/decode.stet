@@ -1,7 +1,7 @@
 // Reads one group, from its own text and the section of the report that it's in.
 import ./air
 import ./cloud
-import ./group { Problem, Reading }
+import ./group { Kind, Problem, Reading }
 import ./heading
 import ./runway
 import ./trend
@@ -14,6 +14,9 @@ import ./wind
 pub type Section = heading | body | forecast | remarks
 
 pub fn read_group(text: Str, section: Section) -> Reading {
+  // No group is accepted unless it has the form of its kind, and is within that kind's limits.
+  claim if result is :accepted(kind, _) { is_sound(kind, text) }
+
   // Everything in the remarks is a remark, and nothing else is.
   claim (section == :remarks) == (result is :accepted(:remark, _))
 
@@ -95,4 +98,16 @@ table keyword(text: Str) -> Reading? {
   "CAVOK"                          => :accepted(:visibility, cavok_meaning)
   "RMK"                            => :accepted(:remarks_start, "the rest is remarks, which aren't decoded")
   else                             => none
+}
+
+spec fn is_sound(kind: Kind, text: [u8]) -> Bool {
+  match kind {
+    :report_type => text is "METAR" | "SPECI"
+    :correction => text is "COR" | "CCA" | "CCB" | "CCC"
+    :status => text is "AUTO" | "$" | "NIL"
+    :remarks_start => text == "RMK"
+    :time => heading.is_sound_time(text)
+    :trend => trend.is_sound(text)
+    else => true
+  }
 }

@@ -14,6 +14,8 @@ pub fn looks_like_time(text: Str) -> Bool {
 
 // Explains a group such as 121251Z.
 pub fn explain_time(text: Str) -> Text? {
+  claim if succeeds and result is not none { is_sound_time(text) }
+
   if not looks_like_time(text) { return none }
   number = digits.exactly(6, text.trim_suffix("Z"))
     else fail Problem.corrupt("a time has two digits each for the day, the hour and the minute")
@@ -29,4 +31,17 @@ pub fn time_of_day(number: Int) -> Text {
   clock = "{hour.zero_pad(2)}:{minute.zero_pad(2)}"
   if hour > 23 or minute > 59 { fail Problem.corrupt("{clock} isn't a time of day") }
   "{clock} UTC"
+}
+
+// A day of a month, a time of day and a Z.
+pub spec fn is_sound_time(text: [u8]) -> Bool {
+  text.size == 7
+    and digits.is_field(2, text[..2])
+    and 1 <= digits.value(text[..2]) <= 31
+    and is_time_of_day(text[2..6])
+    and text[6] == 'Z'
+}
+
+pub spec fn is_time_of_day(field: [u8]) -> Bool {
+  digits.is_field(4, field) and digits.value(field[..2]) < 24 and digits.value(field[2..]) < 60
 }

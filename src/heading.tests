@@ -1,4 +1,4 @@
-import ./helpers { explained }
+import ./helpers { explained, verdict }
 
 test "a time" {
   expect explained("121251Z") == "Time: day 12 of the month, at 12:51 UTC"
@@ -13,6 +13,22 @@ test "a time that can't be right" {
   expect explained("121260Z") == "CORRUPT: 12:60 isn't a time of day"
   expect explained(each("12125Z", "1212511Z"))
     == "CORRUPT: a time has two digits each for the day, the hour and the minute"
+}
+
+test "every six digits and a Z" {
+  pairs = List.filled_by(100, number => number.zero_pad(2))
+  for day, dd in pairs {
+    for hour, hh in pairs {
+      for minute, mm in pairs {
+        expect verdict("{dd}{hh}{mm}Z")
+          == if 1 <= day <= 31 and hour < 24 and minute < 60 {
+            "Time: day {day} of the month, at {hh}:{mm} UTC"
+          } else {
+            "CORRUPT"
+          }
+      }
+    }
+  }
 }
 
 test "a station is a capital and three capitals or digits" {

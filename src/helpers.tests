@@ -11,3 +11,9 @@ pub fn describe(reading: Reading) -> Text {
 
 // How a group is read in the body of a report.
 pub fn explained(text: Str) -> Text { describe(decode.read_group(text, :body)) }
+
+// The same, without the reason for a rejection, which each module's examples check.
+pub fn verdict(text: Str) -> Text {
+  reading = decode.read_group(text, :body)
+  if reading is :rejected(problem) { problem.label() } else { describe(reading) }
+}

@@ -9,6 +9,8 @@ table Timing | code: Str | word: Str {
 }
 
 pub fn explain(text: Str) -> Text? {
+  claim if succeeds and result is not none { is_sound(text) }
+
   if change(text) is some(meaning) { return meaning }
   timing = try Timing.all.first_where(each => text.starts_with(each.code))
   number = try digits.exactly(4, text.trim_prefix(timing.code))
@@ -22,4 +24,10 @@ table change(text: Str) -> Str? {
   "TEMPO" => "conditions are expected at times to be as follows"
   "NSW"   => "the significant weather is expected to end"
   else    => none
+}
+
+// A word for a change, or the time at which it happens.
+pub spec fn is_sound(text: [u8]) -> Bool {
+  text is "NOSIG" | "BECMG" | "TEMPO" | "NSW" | "TL2400"
+    or (text.size == 6 and text[..2] is "FM" | "TL" | "AT" and heading.is_time_of_day(text[2..]))
 }
