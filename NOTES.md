@@ -47,6 +47,7 @@
   gust that isn't above the wind, a fraction that reports don't use, over 15 miles that isn't in
   fives, weather codes that can't go together, a dew point above the temperature, a temperature
   outside -90 to 60 °C, and a pressure outside 25.00 to 32.50 inches or 850 to 1100 hectopascals.
+- `M00` is just below 0 °C, so `M00/00` has a dew point above its temperature.
 - The clipboard is read at the start and on `read`, and at no other time. If it's empty, unreadable or
   too long, the earlier reports stay.
 - After `goto`, the current report is the station's last. `list`, `show all` and `flagged` don't

@@ -6,10 +6,12 @@ const malformed_temperature =
   "a temperature and its dew point are two digits each, with M for minus"
 
 pub fn explain_temperature(text: Str) -> Text? {
+  claim if succeeds and result is not none { is_sound_temperature(text) }
+
   (air_field, dew_field) = try temperature_fields(text)
   air = parse_celsius(air_field)
   dew = if dew_field.is_empty() { none } else { parse_celsius(dew_field) }
-  if air is some(temperature) and dew is some(dew_point) and dew_point.value > temperature.value {
+  if air is some(temperature) and dew is some(dew_point) and dew_point.is_above(temperature) {
     fail Problem.corrupt(
       "the dew point ({dew_point.text()}) can't be above the temperature ({temperature.text()})"
     )
@@ -42,6 +44,10 @@ fn parse_celsius(field: Str) -> Celsius? {
   celsius
 }
 
+fn Celsius.is_above(self, other: Celsius) -> Bool {
+  @value > other.value or (other.is_below_zero and not @is_below_zero)
+}
+
 fn Celsius.text(self) -> Text {
   if @is_below_zero and @value == 0 { "just below 0 °C" } else { "{@value} °C" }
 }
@@ -53,6 +59,8 @@ table Scale    | letter: Str | lowest: Int | highest: Int {
 }
 
 pub fn explain_pressure(text: Str) -> Text? {
+  claim if succeeds and result is not none { is_sound_pressure(text) }
+
   scale = try Scale.all.first_where(each => text.starts_with(each.letter))
   field = text.trim_prefix(scale.letter)
   if field == "////" { return "not measured" }
@@ -69,4 +77,37 @@ pub fn explain_pressure(text: Str) -> Text? {
   }
 
   "altimeter setting {pressure}"
+}
+
+// Two temperatures with a slash between them, of which the second isn't the higher.
+pub spec fn is_sound_temperature(text: [u8]) -> Bool {
+  slash = if text.starts_with("M") { 3 } else { 2 }
+  if text.get(slash) != '/' { return false }
+
+  air = text[..slash]
+  dew = text[slash + 1..]
+  (air == "//" or is_celsius(air))
+    and (dew is "" | "//" or is_celsius(dew))
+    and (not (is_celsius(air) and is_celsius(dew)) or tenths(dew) <= tenths(air))
+}
+
+spec fn is_celsius(field: [u8]) -> Bool {
+  if field.starts_with("M") {
+    digits.is_field(2, field[1..]) and digits.value(field[1..]) <= 90
+  } else {
+    digits.is_field(2, field) and digits.value(field) <= 60
+  }
+}
+
+// Counts in tenths of a degree, so as to put M00 just below 00.
+spec fn tenths(field: [u8]) -> Int {
+  if field.starts_with("M") { -10 * digits.value(field[1..]) - 1 } else { 10 * digits.value(field) }
+}
+
+pub spec fn is_sound_pressure(text: [u8]) -> Bool {
+  if text is "A////" | "Q////" { return true }
+  text.size == 5
+    and digits.is_field(4, text[1..])
+    and ((text[0] == 'A' and 2500 <= digits.value(text[1..]) <= 3250)
+      or (text[0] == 'Q' and 850 <= digits.value(text[1..]) <= 1100))
 }
