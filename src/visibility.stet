@@ -5,6 +5,8 @@ import ./group { Problem }
 const malformed = "a visibility in miles is a number, a fraction, or one of each as in 1 1/2SM"
 
 pub fn explain(text: Str) -> Text? {
+  claim if succeeds and result is not none { is_sound(text) }
+
   if text is "////" | "////SM" { return "not measured" }
   if text.strip_suffix("SM") is some(field) { return explain_miles(field) }
 
@@ -15,7 +17,7 @@ pub fn explain(text: Str) -> Text? {
     )
   }
 
-  if text.size == 3 and parse_fraction(text) is some(fraction) and fraction.is_reportable() {
+  if text.size <= 4 and parse_fraction(text) is some(fraction) and fraction.is_reportable() {
     fail Problem.ambiguous(
       "{text}SM without its unit",
       "a temperature and dew point that lost digits",
@@ -34,18 +36,19 @@ fn explain_miles(field: Str) -> Text {
 }
 
 fn distance_in_miles(field: Str) -> Text {
+  claim if succeeds { is_miles(field) }
+
   if field.cut(' ') is (first, some(second)) {
     whole = first.parse_digits(10) else fail Problem.corrupt(malformed)
     fraction = parse_fraction(second) else fail Problem.corrupt(malformed)
-    return "{whole} {fraction.checked_text()} statute miles"
+    miles = "{whole} {fraction.checked_text()}"
+    if whole >= 15 { fail not_in_fives(miles) }
+    return "{miles} statute miles"
   }
 
   if parse_fraction(field) is some(fraction) {
     // In 11/2SM, the space may have been lost from 1 1/2SM.
-    if fraction.top >= 10
-        and field[0] != '0'
-        and parse_fraction(field[1..]) is some(part)
-        and part.is_reportable() {
+    if fraction.top >= 10 and parse_fraction(field[1..]) is some(part) and part.is_reportable() {
       fail Problem.ambiguous(
         "{field[..1]} {field[1..]} miles with the space lost",
         "the fraction {field}",
@@ -57,18 +60,30 @@ fn distance_in_miles(field: Str) -> Text {
 
   if field.size > 3 { fail Problem.corrupt(malformed) }
   miles = field.parse_digits(10) else fail Problem.corrupt(malformed)
-  if miles > 15 and miles % 5 != 0 {
-    fail Problem.corrupt("above 15 miles, visibility is given in fives, and {miles} isn't one")
-  }
-
+  if miles > 15 and miles % 5 != 0 { fail not_in_fives("{miles}") }
   miles.with_noun("statute mile", "statute miles")
+}
+
+fn not_in_fives(miles: Str) -> Problem {
+  :corrupt("above 15 miles, visibility is given in fives, and {miles} isn't one")
 }
 
 type Fraction { top: Int, bottom: Int }
 
 fn parse_fraction(field: Str) -> Fraction? {
+  claim if result is some(fraction) and fraction.is_reportable() {
+    is_fraction(field) and (fraction.top < 10) == (field[1] == '/')
+  }
+
   (top, some(bottom)) = field.cut('/') else return none
-  Fraction { top: try top.parse_digits(10), bottom: try bottom.parse_digits(10) }
+  Fraction { top: try parse_unpadded(top), bottom: try parse_unpadded(bottom) }
+}
+
+// A fraction is never padded with zeros, so 01/2 is damaged, and isn't a half.
+fn parse_unpadded(field: Str) -> Int? {
+  claim if result is some(number) { field == signed_decimal(number) } by { one_decimal(field) }
+
+  if field.size > 1 and field.starts_with("0") { none } else { field.parse_digits(10) }
 }
 
 fn Fraction.is_reportable(self) -> Bool {
@@ -114,4 +129,40 @@ table direction_clause(suffix: Str) -> Str? {
   "W"   => " to the west"
   "NW"  => " to the northwest"
   else  => none
+}
+
+pub spec fn is_sound(text: [u8]) -> Bool {
+  if text is "////" | "////SM" { return true }
+  if text.ends_with("SM") {
+    is_miles(text[if text[0] is 'M' | 'P' { 1 } else { 0 }..text.size - 2])
+  } else {
+    text.size >= 4
+      and is_meters(text[..4])
+      and text[4..] is "" | "NDV" | "N" | "NE" | "E" | "SE" | "S" | "SW" | "W" | "NW"
+  }
+}
+
+spec fn is_miles(field: [u8]) -> Bool {
+  if field.cut(' ') is (whole, some(fraction)) {
+    digits.is_field(whole.size, whole) and digits.value(whole) < 15 and is_fraction(fraction)
+  } else if field.size <= 3 and digits.is_field(field.size, field) {
+    digits.value(field) <= 15 or digits.value(field) % 5 == 0
+  } else {
+    // 11/16 could be 1 1/16 that has lost its space.
+    is_fraction(field) and field[1] == '/'
+  }
+}
+
+spec fn is_fraction(field: [u8]) -> Bool {
+  field is "1/2" | "1/4" | "3/4" | "1/8" | "3/8" | "5/8" | "7/8"
+    or field is "1/16" | "3/16" | "5/16" | "7/16" | "9/16" | "11/16" | "13/16" | "15/16"
+}
+
+spec fn is_meters(field: [u8]) -> Bool {
+  meters = digits.value(field)
+  digits.is_field(4, field)
+    and (meters == 9999
+      or meters % 1000 == 0
+      or (meters <= 5000 and meters % 100 == 0)
+      or (meters <= 800 and meters % 50 == 0))
 }

@@ -1,4 +1,4 @@
-import ./helpers { explained }
+import ./helpers { explained, verdict }
 
 test "visibility in miles" {
   expect explained("10SM") == "Visibility: 10 statute miles"
@@ -32,6 +32,7 @@ test "numbers that could mean two things" {
     == "AMBIGUOUS: could be 2SM without its unit, or the first half of 2 1/2SM or the like"
   expect explained("1/2")
     == "AMBIGUOUS: could be 1/2SM without its unit, or a temperature and dew point that lost digits"
+  expect explained("3/16").starts_with("AMBIGUOUS: could be 3/16SM without its unit")
   expect explained(each("1013", "2992", "0850", "5100")).ends_with("a time that lost its letter")
 }
 
@@ -41,6 +42,108 @@ test "visibilities that can't be right" {
     .starts_with("CORRUPT: {fraction} isn't a fraction")
   expect explained("34SM")
     == "CORRUPT: above 15 miles, visibility is given in fives, and 34 isn't one"
+  expect explained("17 1/2SM")
+    == "CORRUPT: above 15 miles, visibility is given in fives, and 17 1/2 isn't one"
+  expect explained("101/2SM").starts_with("CORRUPT: 101/2 isn't a fraction")
+  expect explained(each("01/2SM", "1/02SM", "1 01/2SM")) == "CORRUPT: {malformed}"
   expect explained(each("SM", "MSM", "1OSM", "1000SM", "1/SM", "-1SM", "MP6SM", "1.5SM"))
     == "CORRUPT: {malformed}"
+}
+
+const fractions = "1/2 1/4 3/4 1/8 3/8 5/8 7/8 1/16 3/16 5/16 7/16 9/16 11/16 13/16 15/16"
+
+// Every way to write a number in up to this many digits, with its value.
+fn numerals(max_width: Int) -> List<(Text, Int)> {
+  var all = List<(Text, Int)>()
+  for width in 1..=max_width {
+    for number in 0..10.pow(width) { all.push((number.zero_pad(width), number)) }
+  }
+
+  all
+}
+
+table Bound | code: Str | words: Str {
+  exact     | ""        | ""
+  under     | "M"       | "less than "
+  over      | "P"       | "more than "
+}
+
+test "every whole number of miles" {
+  bound = each(Bound.all)
+  for (numeral, miles) in numerals(4) {
+    is_used =
+      numeral.size <= 3 and (miles <= 15 or numeral.ends_with("0") or numeral.ends_with("5"))
+    noun = if miles == 1 { "mile" } else { "miles" }
+    expect verdict("{bound.code}{numeral}SM")
+      == if is_used { "Visibility: {bound.words}{miles} statute {noun}" } else { "CORRUPT" }
+  }
+}
+
+test "every fraction of up to three digits over two" {
+  bound = each(Bound.all)
+  for (top, _) in numerals(3) {
+    for (bottom, _) in numerals(2) {
+      fraction = "{top}/{bottom}"
+      text = "{bound.code}{fraction}SM"
+      if top[0] != '0' and fractions.words().has(fraction[1..]) {
+        expect explained(text).starts_with("AMBIGUOUS: could be {top[..1]} {fraction[1..]} miles")
+      } else if fractions.words().has(fraction) {
+        expect verdict(text) == "Visibility: {bound.words}{fraction} statute mile"
+      } else {
+        expect verdict(text) == "CORRUPT"
+      }
+    }
+  }
+}
+
+test "every whole number with every fraction of up to two digits over two" {
+  wholes = numerals(2)
+  for (top, _) in numerals(2) {
+    for (bottom, _) in numerals(2) {
+      fraction = "{top}/{bottom}"
+      is_used = fractions.words().has(fraction)
+      for (numeral, whole) in wholes {
+        expect verdict("{numeral} {fraction}SM")
+          == if is_used and whole < 15 {
+            "Visibility: {whole} {fraction} statute miles"
+          } else {
+            "CORRUPT"
+          }
+      }
+    }
+  }
+}
+
+test "every short number or fraction without its unit is ambiguous" {
+  for (numeral, _) in numerals(2) { expect verdict(numeral) == "AMBIGUOUS" }
+  for fraction in fractions.words() {
+    // Two digits on each side make a temperature, whose dew point is too high.
+    expect verdict(fraction) == if fraction.size == 5 { "CORRUPT" } else { "AMBIGUOUS" }
+  }
+}
+
+test "every four digits of meters, in every direction" {
+  (code, toward) = each(
+    ("", ""),
+    ("NDV", ", from a sensor that can't tell directions apart"),
+    ("N", " to the north"),
+    ("NE", " to the northeast"),
+    ("E", " to the east"),
+    ("SE", " to the southeast"),
+    ("S", " to the south"),
+    ("SW", " to the southwest"),
+    ("W", " to the west"),
+    ("NW", " to the northwest"),
+  )
+  var steps = Map<Int, Text>()
+  steps[0] = "less than 50 meters"
+  for meters in 50..800 by 50 { steps[meters] = "{meters} meters" }
+  for meters in 800..5000 by 100 { steps[meters] = "{meters.with_commas()} meters" }
+  for thousands in 5..10 { steps[thousands * 1000] = "{thousands},000 meters" }
+  steps[9999] = "10 kilometers or more"
+
+  for meters in 0..10_000 {
+    expect verdict("{meters.zero_pad(4)}{code}")
+      == if steps.get(meters) is some(words) { "Visibility: {words}{toward}" } else { "AMBIGUOUS" }
+  }
 }
