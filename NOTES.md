@@ -48,6 +48,8 @@
   fives, weather codes that can't go together, a dew point above the temperature, a temperature
   outside -90 to 60 °C, and a pressure outside 25.00 to 32.50 inches or 850 to 1100 hectopascals.
 - A visibility over 15 miles can't have a fraction, and a fraction can't be padded, as in `01/2SM`.
+- A wind may vary from or to `000`. A gust of `P99`, which is more than 99, is above a wind of `99` or
+  `P99`.
 - `M00` is just below 0 °C, so `M00/00` has a dew point above its temperature.
 - The clipboard is read at the start and on `read`, and at no other time. If it's empty, unreadable or
   too long, the earlier reports stay.

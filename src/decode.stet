@@ -108,6 +108,7 @@ spec fn is_sound(kind: Kind, text: [u8]) -> Bool {
     :remarks_start => text == "RMK"
     :time => heading.is_sound_time(text)
     :trend => trend.is_sound(text)
+    :wind => wind.is_sound(text)
     :visibility => text == "CAVOK" or visibility.is_sound(text)
     :temperature => air.is_sound_temperature(text)
     :pressure => air.is_sound_pressure(text)

@@ -15,6 +15,8 @@ const malformed = "a wind is three digits of direction or VRB, a speed of two or
   + "and perhaps G and a gust"
 
 pub fn explain(text: Str) -> Text? {
+  claim if succeeds and result is not none { is_sound(text) }
+
   if text.cut('V') is (first, some(second))
       and digits.exactly(3, first) is some(start)
       and digits.exactly(3, second) is some(end) {
@@ -26,6 +28,8 @@ pub fn explain(text: Str) -> Text? {
 }
 
 fn explain_wind(field: Str, unit: Unit) -> Text {
+  claim if succeeds { is_wind(field) }
+
   if field == "00000" { return "calm" }
   if field == "/////" { return "not measured" }
 
@@ -54,6 +58,10 @@ fn gust_clause(steady: Speed, field: Str?) -> Text {
 }
 
 fn parse_speed(field: Str) -> Speed {
+  claim if succeeds {
+    is_speed(field) and result.value == digits.value(speed_digits(field))
+  }
+
   number = field.trim_prefix("P")
 
   // Only a speed of 100 or more has a third digit.
@@ -76,4 +84,40 @@ fn bearing(degrees: Int) -> Text {
   }
 
   degrees.zero_pad(3)
+}
+
+// The two directions that a wind varies between, or a wind and its unit.
+pub spec fn is_sound(text: [u8]) -> Bool {
+  (text.size == 7 and is_direction(text[..3]) and text[3] == 'V' and is_direction(text[4..]))
+    or (text.ends_with("KT") and is_wind(text[..text.size - 2]))
+    or ((text.ends_with("MPS") or text.ends_with("KMH")) and is_wind(text[..text.size - 3]))
+}
+
+spec fn is_wind(field: [u8]) -> Bool {
+  if field is "00000" | "/////" { return true }
+  if field.size < 3 { return false }
+
+  direction = field[..3]
+  (steady, gust) = field[3..].cut('G')
+  (direction is "VRB" | "///" or (is_direction(direction) and digits.value(direction) > 0))
+    and is_speed(steady)
+    and (gust is not some(_)
+      or (gust is some(peak) and is_speed(peak) and is_gust_over(peak, steady)))
+}
+
+spec fn is_direction(field: [u8]) -> Bool {
+  digits.is_field(3, field) and field[2] == '0' and digits.value(field) <= 360
+}
+
+spec fn is_speed(field: [u8]) -> Bool {
+  number = speed_digits(field)
+  digits.is_field(2, number) or (digits.is_field(3, number) and digits.value(number) >= 100)
+}
+
+spec fn is_gust_over(gust: [u8], steady: [u8]) -> Bool {
+  digits.value(speed_digits(gust)) + Int(gust.starts_with("P")) > digits.value(speed_digits(steady))
+}
+
+spec fn speed_digits(field: [u8]) -> [u8] {
+  if field.starts_with("P") { field[1..] } else { field }
 }

@@ -1,4 +1,4 @@
-import ./helpers { explained }
+import ./helpers { explained, verdict }
 
 test "winds" {
   expect explained("27015KT") == "Wind: from 270 degrees true at 15 knots"
@@ -32,4 +32,74 @@ test "damaged winds" {
 test "a speed with the direction of a calm" {
   expect explained("00005KT")
     == "AMBIGUOUS: could be a calm (00000), or a wind from the north (360)"
+}
+
+fn is_in_tens(direction: Str) -> Bool { direction <= "360" and direction.ends_with("0") }
+
+// Each speed as it's written, from 00 to 999.
+fn speeds() -> List<Text> { List.filled_by(1000, speed => speed.zero_pad(2)) }
+
+test "every direction with every speed" {
+  written = speeds()
+  for degrees in 0..1000 {
+    direction = degrees.zero_pad(3)
+    for knots, speed in written {
+      expect verdict("{direction}{speed}KT")
+        == if degrees == 0 {
+          if knots == 0 { "Wind: calm" } else { "AMBIGUOUS" }
+        } else if is_in_tens(direction) {
+          "Wind: from {direction} degrees true at {knots} knots"
+        } else {
+          "CORRUPT"
+        }
+    }
+  }
+}
+
+test "every speed with every gust" {
+  written = speeds()
+  for knots, speed in written {
+    for peak, gust in written {
+      expect verdict("270{speed}G{gust}KT")
+        == if peak > knots {
+          "Wind: from 270 degrees true at {knots} knots, gusting to {peak}"
+        } else {
+          "CORRUPT"
+        }
+    }
+  }
+}
+
+test "every speed in each unit, with each sort of direction, bound and gust" {
+  (direction, from) = each(
+    ("090", "from 090 degrees true"),
+    ("VRB", "variable direction,"),
+    ("///", "direction not measured,"),
+  )
+  (unit, unit_words) =
+    each(("KT", "knots"), ("MPS", "meters per second"), ("KMH", "kilometers per hour"))
+  (bound, bound_words) = each(("", ""), ("P", "more than "))
+  for value, speed in speeds() {
+    start = "{direction}{bound}{speed}"
+    steady = "Wind: {from} at {bound_words}{value} {unit_words}"
+    expect verdict("{start}{unit}") == steady
+    expect verdict("{start}G50{unit}")
+      == if value < 50 { "{steady}, gusting to 50" } else { "CORRUPT" }
+    expect verdict("{start}GP99{unit}")
+      == if value <= 99 { "{steady}, gusting to more than 99" } else { "CORRUPT" }
+  }
+}
+
+test "every pair of directions that a wind varies between" {
+  directions = List.filled_by(1000, degrees => degrees.zero_pad(3))
+  for first in directions {
+    for second in directions {
+      expect verdict("{first}V{second}")
+        == if is_in_tens(first) and is_in_tens(second) {
+          "Wind: direction varying between {first} and {second} degrees true"
+        } else {
+          "CORRUPT"
+        }
+    }
+  }
 }
