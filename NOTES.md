@@ -47,6 +47,8 @@
   gust that isn't above the wind, a fraction that reports don't use, over 15 miles that isn't in
   fives, weather codes that can't go together, a dew point above the temperature, a temperature
   outside -90 to 60 °C, and a pressure outside 25.00 to 32.50 inches or 850 to 1100 hectopascals.
+- So are a day that isn't from 1 to 31, a time past 23:59 other than `TL2400`, a runway that isn't
+  from 01 to 36, and a runway range that varies from a higher distance to a lower.
 - A visibility over 15 miles can't have a fraction, and a fraction can't be padded, as in `01/2SM`.
 - A wind may vary from or to `000`. A gust of `P99`, which is more than 99, is above a wind of `99` or
   `P99`.

@@ -13,6 +13,8 @@ table Cover  | code: Str | words: Str {
 const malformed = "a cloud layer is its cover, three digits of height, and perhaps CB or TCU"
 
 pub fn explain(text: Str) -> Text? {
+  claim if succeeds and result is not none { is_sound(text) }
+
   if whole_sky(text) is some(meaning) { return meaning }
   if text.strip_prefix("VV") is some(field) {
     feet = height(field) else fail Problem.corrupt("a vertical visibility is VV and three digits")
@@ -54,3 +56,15 @@ table whole_sky(text: Str) -> Str? {
   "//////" or "/////////" => "not observed"
   else                    => none
 }
+
+// A word for the whole sky, a vertical visibility, or a cover with its height and perhaps its type.
+pub spec fn is_sound(text: [u8]) -> Bool {
+  text is "SKC" | "CLR" | "NSC" | "NCD"
+    or (text.starts_with("VV") and is_height(text[2..]))
+    or (text.size >= 6
+      and text[..3] is "FEW" | "SCT" | "BKN" | "OVC" | "///"
+      and is_height(text[3..6])
+      and text[6..] is "" | "CB" | "TCU" | "///")
+}
+
+spec fn is_height(field: [u8]) -> Bool { field == "///" or digits.is_field(3, field) }

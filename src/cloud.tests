@@ -27,3 +27,54 @@ test "damaged layers" {
     == "CORRUPT: {malformed}"
   expect explained("VV02") == "CORRUPT: a vertical visibility is VV and three digits"
 }
+
+// Each field of height, with its words.
+fn heights() -> List<(Text, Text)> {
+  var all: List<(Text, Text)> = [
+    ("///", "an unmeasured height"),
+    ("000", "under 100 feet above the ground"),
+  ]
+  for hundreds in 1..1000 {
+    thousands = if hundreds < 10 { "" } else { "{hundreds / 10}," }
+    all.push((hundreds.zero_pad(3), "{thousands}{hundreds % 10}00 feet above the ground"))
+  }
+
+  all
+}
+
+test "every layer" {
+  (cover, cover_words) = each(
+    ("FEW", "few clouds (up to 2 eighths of the sky)"),
+    ("SCT", "scattered clouds (3 to 4 eighths of the sky)"),
+    ("BKN", "broken clouds (5 to 7 eighths of the sky)"),
+    ("OVC", "overcast (the whole sky)"),
+    ("///", "clouds of unmeasured cover"),
+  )
+  (suffix, suffix_words) = each(
+    ("", ""),
+    ("CB", ", cumulonimbus"),
+    ("TCU", ", towering cumulus"),
+    ("///", ", type not observed"),
+  )
+  for (field, words) in heights() {
+    text = "{cover}{field}{suffix}"
+    expect explained(text)
+      == if text.trim_chars("/").is_empty() {
+        "Clouds: not observed"
+      } else {
+        "Clouds: {cover_words} at {words}{suffix_words}"
+      }
+  }
+}
+
+test "every vertical visibility" {
+  for (field, words) in heights() {
+    expect explained("VV{field}") == "Clouds: sky obscured, with vertical visibility of {words}"
+  }
+}
+
+test "the words for the whole sky" {
+  expect explained("SKC") == "Clouds: sky clear"
+  expect explained("NSC") == "Clouds: no significant clouds"
+  expect explained("NCD") == "Clouds: no clouds detected"
+}

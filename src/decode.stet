@@ -110,6 +110,8 @@ spec fn is_sound(kind: Kind, text: [u8]) -> Bool {
     :trend => trend.is_sound(text)
     :wind => wind.is_sound(text)
     :visibility => text == "CAVOK" or visibility.is_sound(text)
+    :runway_range => runway.is_sound(text)
+    :cloud => cloud.is_sound(text)
     :temperature => air.is_sound_temperature(text)
     :pressure => air.is_sound_pressure(text)
     else => true

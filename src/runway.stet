@@ -5,6 +5,8 @@ import ./group { Problem }
 const malformed = "a runway visual range is R, a runway, a slash and four digits, as in R04R/2000FT"
 
 pub fn explain(text: Str) -> Text? {
+  claim if succeeds and result is not none { is_sound(text) }
+
   (runway, some(field)) = (try text.strip_prefix("R")).cut('/') else return none
   number = try digits.exactly(2, try runway.slice(0, 2))
   if is_runway_state(field) { return none }
@@ -22,6 +24,8 @@ fn is_runway_state(field: Str) -> Bool {
 }
 
 fn explain_range(field: Str) -> Text {
+  claim if succeeds { is_range(field) }
+
   if field is "////" | "////FT" { return "not measured" }
 
   tendency = Tendency.all.first_where(each => field.ends_with(each.code))
@@ -51,6 +55,8 @@ fn explain_range(field: Str) -> Text {
 type Distance { bound: Str, value: Int }
 
 fn parse_distance(field: Str) -> Distance {
+  claim if succeeds { is_distance(field) and result.value == distance_value(field) }
+
   bound = if field.starts_with("M") {
     "less than "
   } else if field.starts_with("P") {
@@ -78,3 +84,37 @@ table side_name(letter: Str) -> Str? {
   "R"  => " right"
   else => none
 }
+
+// R, a runway from 01 to 36 with any side, a slash and a range.
+pub spec fn is_sound(text: [u8]) -> Bool {
+  text.starts_with("R")
+    and text[1..].cut('/') is (runway, some(range))
+    and runway.size >= 2
+    and digits.is_field(2, runway[..2])
+    and 1 <= digits.value(runway[..2]) <= 36
+    and runway[2..] is "" | "L" | "C" | "R"
+    and is_range(range)
+}
+
+spec fn is_range(field: [u8]) -> Bool {
+  if field is "////" | "////FT" { return true }
+
+  has_tendency = field.size > 0 and field[field.size - 1] is 'U' | 'D' | 'N'
+  range = if has_tendency { without("/", field[..field.size - 1]) } else { field }
+  match without("FT", range).cut('V') {
+    (only, none) => is_distance(only)
+    (low, some(high)) =>
+      is_distance(low) and is_distance(high) and distance_value(low) <= distance_value(high)
+  }
+}
+
+spec fn without(ending: [u8], field: [u8]) -> [u8] {
+  if field.ends_with(ending) { field[..field.size - ending.size] } else { field }
+}
+
+spec fn is_distance(field: [u8]) -> Bool {
+  digits.is_field(4, field)
+    or (field.size == 5 and field[0] is 'M' | 'P' and digits.is_field(4, field[1..]))
+}
+
+spec fn distance_value(field: [u8]) -> Int { digits.value(field[max(field.size - 4, 0)..]) }

@@ -1,4 +1,4 @@
-import ./helpers { explained }
+import ./helpers { explained, verdict }
 
 test "runway visual ranges" {
   expect explained("R04R/2000FT") == "Runway range: on runway 04 right, 2,000 feet"
@@ -17,4 +17,58 @@ test "runway visual ranges that can't be right" {
 
 test "the state of a runway's surface isn't called corrupt" {
   expect explained(each("R24L/290050", "R88/CLRD70", "R06/8///95")).starts_with("UNKNOWN")
+}
+
+test "every runway" {
+  (side, side_words) = each(("", ""), ("L", " left"), ("C", " center"), ("R", " right"))
+  for number in 0..100 {
+    runway = number.zero_pad(2)
+    expect verdict("R{runway}{side}/0800")
+      == if 1 <= number <= 36 {
+        "Runway range: on runway {runway}{side_words}, 800 meters"
+      } else {
+        "CORRUPT"
+      }
+  }
+}
+
+table Bound | code: Str | words: Str {
+  exact     | ""        | ""
+  under     | "M"       | "less than "
+  over      | "P"       | "more than "
+}
+
+test "every range, with each bound, unit and tendency" {
+  bound = each(Bound.all)
+  (unit, unit_words) = each(("", "meters"), ("FT", "feet"))
+  (tendency, clause) = each(
+    ("", ""),
+    ("U", ", improving"),
+    ("/U", ", improving"),
+    ("D", ", worsening"),
+    ("/D", ", worsening"),
+    ("N", ", not changing"),
+    ("/N", ", not changing"),
+  )
+  for range in 0..10_000 {
+    expect explained("R27/{bound.code}{range.zero_pad(4)}{unit}{tendency}")
+      == "Runway range: on runway 27, {bound.words}{range.with_commas()} {unit_words}{clause}"
+  }
+}
+
+test "a range that varies from any distance to one just below it, at it or above it" {
+  first = each(Bound.all)
+  second = each(Bound.all)
+  for low in 0..10_000 {
+    for high in [low - 1, low, low + 1, 0, 9999].filter(distance => 0 <= distance <= 9999) {
+      text = "R27/{first.code}{low.zero_pad(4)}V{second.code}{high.zero_pad(4)}FT"
+      span = "{first.words}{low.with_commas()} to {second.words}{high.with_commas()}"
+      expect verdict(text)
+        == if low <= high {
+          "Runway range: on runway 27, varying from {span} feet"
+        } else {
+          "CORRUPT"
+        }
+    }
+  }
 }
