@@ -21,7 +21,7 @@ pub fn read_group(text: Str, section: Section) -> Reading {
   claim (section == :remarks) == (result is :accepted(:remark, _))
 
   // Only a code in the heading is taken for the station.
-  claim if result is :accepted(:station, _) { section == :heading and heading.is_station(text) }
+  claim if result is :accepted(:station, _) { section == :heading }
 
   // Only a report's type and its station are accepted in the heading and rejected later.
   claim if section == :heading { result == read_in_heading(text) }
@@ -111,9 +111,11 @@ spec fn is_sound(kind: Kind, text: [u8]) -> Bool {
     :wind => wind.is_sound(text)
     :visibility => text == "CAVOK" or visibility.is_sound(text)
     :runway_range => runway.is_sound(text)
+    :weather => weather.is_sound(text)
     :cloud => cloud.is_sound(text)
     :temperature => air.is_sound_temperature(text)
     :pressure => air.is_sound_pressure(text)
-    else => true
+    :station => heading.is_sound_station(text)
+    :remark => true
   }
 }

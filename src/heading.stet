@@ -33,6 +33,11 @@ pub fn time_of_day(number: Int) -> Text {
   "{clock} UTC"
 }
 
+pub spec fn is_sound_station(text: [u8]) -> Bool {
+  text.size == 4
+    and every at, byte in text { 'A' <= byte <= 'Z' or (at > 0 and '0' <= byte <= '9') }
+}
+
 // A day of a month, a time of day and a Z.
 pub spec fn is_sound_time(text: [u8]) -> Bool {
   text.size == 7

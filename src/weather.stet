@@ -48,16 +48,25 @@ table Phenomenon | code: Str | words: Str                   | is_precipitation: 
 type Weather { qualifier: Qualifier?, descriptor: Descriptor?, phenomena: List<Phenomenon> }
 
 pub fn explain(text: Str) -> Text? {
+  claim if succeeds and result is not none { is_sound(text) }
+
   if text == "//" { return "not observed" }
   if text == "+FC" { return "tornado or waterspout" }
 
   weather = try parse(text)
   if weather.fault() is some(reason) { fail Problem.corrupt(reason) }
+  prove spelling(weather) == text and goes_together(weather)
   weather.meaning()
 }
 
 // Returns none unless the text starts as weather does.
 fn parse(text: Str) -> Weather? {
+  claim if succeeds and result is some(weather) {
+    spelling(weather) == text
+      and has_no_repeat(weather.phenomena)
+      and (weather.descriptor is not none or weather.phenomena.size > 0)
+  }
+
   qualifier = Qualifier.all.first_where(each => text.starts_with(each.code))
   var rest = text.trim_prefix(qualifier?.code else "")
   descriptor = Descriptor.all.first_where(each => rest.starts_with(each.code))
@@ -65,6 +74,13 @@ fn parse(text: Str) -> Weather? {
 
   var phenomena = List<Phenomenon>()
   while Phenomenon.all.first_where(each => rest.starts_with(each.code)) is some(phenomenon) {
+    invariant has_no_repeat(phenomena)
+    invariant (qualifier?.code else "").bytes
+        + (descriptor?.code else "").bytes
+        + codes(phenomena)
+        + rest.bytes
+      == text
+
     if phenomena.has(phenomenon) { fail Problem.corrupt("{phenomenon.code} is given twice") }
     phenomena.push(phenomenon)
     rest = rest.trim_prefix(phenomenon.code)
@@ -142,4 +158,34 @@ fn Weather.meaning(self) -> Text {
 fn Weather.is_moderate(self) -> Bool {
   @descriptor is not some(:drifting | :blowing)
     and @phenomena.any(each => each is :drizzle | :rain | :snow | :snow_grains | :ice_pellets)
+}
+
+// The whole text spells out codes that go together.
+pub spec fn is_sound(text: [u8]) -> Bool {
+  text is "//" | "+FC"
+    or any weather: Weather { spelling(weather) == text and goes_together(weather) }
+}
+
+spec fn spelling(weather: Weather) -> [u8] {
+  (weather.qualifier?.code else "").bytes
+    + (weather.descriptor?.code else "").bytes
+    + codes(weather.phenomena)
+}
+
+spec fn codes(phenomena: [Phenomenon]) -> [u8] { phenomena.flat_map(each => each.code.bytes) }
+
+// Which phenomena a descriptor can describe is left to the tests.
+spec fn goes_together(weather: Weather) -> Bool {
+  phenomena = weather.phenomena
+  has_no_repeat(phenomena)
+    and (phenomena.size <= 1 or every each in phenomena { each.is_precipitation })
+    and (phenomena.size > 0
+      or weather.descriptor == :thunderstorm
+      or (weather.descriptor == :showers and weather.qualifier == :nearby))
+    and (weather.qualifier is not some(:light | :heavy)
+      or any each in phenomena { each.is_precipitation or each is :sandstorm | :duststorm })
+}
+
+spec fn has_no_repeat(phenomena: [Phenomenon]) -> Bool {
+  every at, each in phenomena { not phenomena[..at].has(each) }
 }
