@@ -77,20 +77,39 @@ test "pressures that can't be right" {
 }
 
 test "every pressure" {
+  beyond = "is beyond anything measured at sea level"
   for number in 0..10_000 {
     field = number.zero_pad(4)
-    expect verdict("A{field}")
+    inches = "{field[..2].trim_prefix("0")}.{field[2..]} inches of mercury"
+    expect explained("A{field}")
       == if 2500 <= number <= 3250 {
-        "Pressure: altimeter setting {field[..2]}.{field[2..]} inches of mercury"
+        "Pressure: altimeter setting {inches}"
       } else {
-        "CORRUPT"
+        "CORRUPT: {inches} {beyond}"
       }
 
-    expect verdict("Q{field}")
+    expect explained("Q{field}")
       == if 850 <= number <= 1100 {
         "Pressure: altimeter setting {number} hectopascals"
       } else {
-        "CORRUPT"
+        "CORRUPT: {number} hectopascals {beyond}"
       }
+  }
+}
+
+test "the reason for every rejected temperature gives its numbers" {
+  fields = coldest_first()
+  for rank, (field, words) in fields {
+    air = words else {
+      reason = "CORRUPT: {field.replace("M", "-")} °C is beyond anything measured on Earth"
+      expect explained("{field}/M90") == reason and explained("60/{field}") == reason
+      continue
+    }
+
+    for (warmer, warmer_words) in fields[rank + 1..] {
+      dew = warmer_words else continue
+      expect explained("{field}/{warmer}")
+        == "CORRUPT: the dew point ({dew}) can't be above the temperature ({air})"
+    }
   }
 }

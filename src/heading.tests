@@ -35,3 +35,18 @@ test "a station is a capital and three capitals or digits" {
   expect is_station(each("KJFK", "K1V4"))
   expect not is_station(each("JFK", "KJFKX", "1JFK", "K#FK", "kjfk", "KéK", ""))
 }
+
+test "every rejected time is told the part that's wrong" {
+  for number in 0..10_000 {
+    field = number.zero_pad(4)
+    (first, second) = (field[..2], field[2..])
+    if first > "23" or second > "59" {
+      reason = "CORRUPT: {first}:{second} isn't a time of day"
+      expect explained("15{field}Z") == reason and explained("FM{field}") == reason
+    }
+  }
+
+  for day in 32..100 {
+    expect explained("{day}1200Z") == "CORRUPT: no month has a day {day}"
+  }
+}

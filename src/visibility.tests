@@ -147,3 +147,36 @@ test "every four digits of meters, in every direction" {
       == if steps.get(meters) is some(words) { "Visibility: {words}{toward}" } else { "AMBIGUOUS" }
   }
 }
+
+test "the reason for every rejected visibility gives its numbers" {
+  in_fives = "CORRUPT: above 15 miles, visibility is given in fives, and"
+  for miles in 16..1000 {
+    if miles % 5 != 0 {
+      expect explained("{miles}SM") == "{in_fives} {miles} isn't one"
+    }
+  }
+
+  for miles in 15..100 {
+    expect explained("{miles} 3/4SM") == "{in_fives} {miles} 3/4 isn't one"
+  }
+
+  for (numeral, miles) in numerals(2) {
+    expect explained(numeral)
+      == "AMBIGUOUS: could be {miles}SM without its unit, "
+        + "or the first half of {miles} 1/2SM or the like"
+  }
+
+  for top in 0..100 {
+    for bottom in 0..100 {
+      if fractions.words().has("{top}/{bottom}") { continue }
+      expect explained("2 {top}/{bottom}SM").starts_with("CORRUPT: {top}/{bottom} isn't a fraction")
+    }
+  }
+
+  for (low, high, step) in [(0, 800, 50), (800, 5000, 100), (5000, 9999, 1000)] {
+    for meters in low..high {
+      if meters % step == 0 { continue }
+      expect explained(meters.zero_pad(4)).contains("off its step of {step},")
+    }
+  }
+}

@@ -60,11 +60,11 @@ test "every speed with every gust" {
   written = speeds()
   for knots, speed in written {
     for peak, gust in written {
-      expect verdict("270{speed}G{gust}KT")
+      expect explained("270{speed}G{gust}KT")
         == if peak > knots {
           "Wind: from 270 degrees true at {knots} knots, gusting to {peak}"
         } else {
-          "CORRUPT"
+          "CORRUPT: a gust of {peak} isn't above the steady speed of {knots}"
         }
     }
   }
@@ -100,6 +100,22 @@ test "every pair of directions that a wind varies between" {
         } else {
           "CORRUPT"
         }
+    }
+  }
+}
+
+test "the reason for every rejected direction gives its number" {
+  for degrees in 0..1000 {
+    direction = degrees.zero_pad(3)
+    if is_in_tens(direction) { continue }
+    reason = if degrees > 360 {
+      "CORRUPT: a direction of {degrees} degrees is past 360"
+    } else {
+      "CORRUPT: directions are given in tens of degrees, and {degrees} isn't one"
+    }
+
+    for text in ["{direction}10KT", "{direction}V090", "090V{direction}"] {
+      expect explained(text) == reason
     }
   }
 }
