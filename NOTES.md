@@ -36,7 +36,8 @@
   wind and a station was passed. Otherwise a new report starts at a `METAR` or `SPECI` that was
   passed, and the groups before that stay with the report above.
 - The station is the first four-character code in a report, if no accepted group but `METAR`, `SPECI`
-  or a correction comes before it. One that's also valid weather, such as `TSRA`, is ambiguous.
+  or a correction comes before it. One that's also valid weather or visibility, such as `TSRA` or
+  `P6SM`, is ambiguous.
 - The order of the other groups isn't checked, and nor is a repeat. Reports have to be in capitals.
 - Remarks, from `RMK` on, are shown as they are, and are never flagged.
 - Wind, visibility, weather and clouds after a trend such as `TEMPO` are labeled as a forecast.

@@ -20,8 +20,16 @@ pub fn read_group(text: Str, section: Section) -> Reading {
   // Everything in the remarks is a remark, and nothing else is.
   claim (section == :remarks) == (result is :accepted(:remark, _))
 
-  // Only a code in the heading is taken for the station.
-  claim if result is :accepted(:station, _) { section == :heading }
+  // Only a code in the heading is taken for the station, and only if it can't be anything else.
+  claim if result is :accepted(:station, _) {
+    section == :heading and read_in_body(text) is :rejected(_)
+  }
+
+  // What's forecast is never passed off as what was observed.
+  claim if section == :forecast
+      and result is :accepted(:wind | :visibility | :weather | :cloud, meaning) {
+    meaning.starts_with("forecast: ")
+  }
 
   // Only a report's type and its station are accepted in the heading and rejected later.
   claim if section == :heading { result == read_in_heading(text) }
@@ -98,6 +106,15 @@ table keyword(text: Str) -> Reading? {
   "CAVOK"                          => :accepted(:visibility, cavok_meaning)
   "RMK"                            => :accepted(:remarks_start, "the rest is remarks, which aren't decoded")
   else                             => none
+}
+
+// Rule 5: a group that's accepted as one kind doesn't have the form of another. A station and a
+// remark are told by where they stand instead.
+pub proof fn no_group_is_of_two_kinds(text: Str, one: Kind, other: Kind) {
+  require is_sound(one, text), is_sound(other, text)
+  require one is not :station | :remark, other is not :station | :remark
+
+  claim one == other by { cases one }
 }
 
 spec fn is_sound(kind: Kind, text: [u8]) -> Bool {

@@ -26,6 +26,31 @@ test "a real station that only resembles another group is a station" {
   expect Report.parse("{code} 121251Z").station() == code
 }
 
+test "every code is the station, unless it's AUTO or could be weather or a visibility" {
+  symbols = "ABCDEFGHIJKLMNOPQRSTUVWXYZ0123456789".char_list()
+  halves = symbols.flat_map(first => symbols.map(second => "{first}{second}"))
+  for start in halves.filter(half => half[0].is_letter()) {
+    for end in halves {
+      code = start + end
+      in_heading = decode.read_group(code, :heading)
+      match decode.read_group(code, :body) {
+        :accepted(:weather | :visibility, meaning) =>
+          expect in_heading == :rejected(:ambiguous("the code of a station", meaning))
+        :accepted(_, _) => expect code == "AUTO" and in_heading is :accepted(:status, _)
+        :rejected(_) => expect in_heading is :accepted(:station, _)
+      }
+    }
+  }
+}
+
+test "a forecast has the same explanations as an observation" {
+  text = each("27015G25KT", "1 1/2SM", "CAVOK", "+TSRA", "BKN008CB")
+  observed = describe(Report.parse("KJFK {text}").groups[1].reading)
+  forecast =
+    describe(Report.parse("KJFK {each("TEMPO", "BECMG", "FM1300")} {text}").groups[2].reading)
+  expect forecast == observed.replace(": ", ": forecast: ")
+}
+
 test "what follows a trend is called a forecast, even after a rejected group" {
   groups = Report.parse("EGLL BR TEMPO ## 3000 FG").groups
   expect describe(groups[1].reading) == "Weather: mist"
