@@ -3,6 +3,7 @@ part proofs/report
 
 import ./decode { Section }
 import ./group { Group, Kind }
+import ./heading
 import ./tokens
 
 pub type Report { pub readonly groups: List<Group> }
@@ -31,9 +32,18 @@ pub fn Report.text_of(self, kind: Kind) -> Str? {
 }
 
 // This is none if the station is missing or was rejected.
-pub fn Report.station(self) -> Str? { @text_of(:station) }
+pub fn Report.station(self) -> Str? {
+  // It's only capitals and digits, so it's safe to print as it is.
+  claim if result is some(code) { heading.is_sound_station(code) }
 
-pub fn Report.flagged_groups(self) -> List<Group> { @groups.filter(group => group.is_flagged()) }
+  @text_of(:station)
+}
+
+pub fn Report.flagged_groups(self) -> List<Group> {
+  claim result == @groups.filter(group => group.reading is :rejected(_))
+
+  @groups.filter(group => group.is_flagged())
+}
 
 fn read_groups(texts: [Text]) -> List<Group> {
   claim result.map(group => group.text) == texts

@@ -56,3 +56,27 @@ test "any requests get a page or a refusal" (requests: List<Request>, has_report
     expect has_reports and page.ends_with("\n")
   }
 }
+
+// The C0 and C1 controls, the line and paragraph separators, and the marks that reorder text.
+fn is_control(char: Char) -> Bool {
+  Int(char) is 0..=9 | 11..=31 | 127..=159 | 0x61c | 0x200e | 0x200f | 0x2028..=0x202e
+    | 0x2066..=0x2069
+}
+
+test "no control code, at any place in a report, is in any page or completion" {
+  sound = "METAR KJFK 121251Z 27015KT 1 1/2SM R04/2000 +TSRA BKN008 18/17 A2970 FM1300 RMK AO2"
+  for number in 0..0x2070 {
+    control = Char.of(u32(number)) else continue
+    if not is_control(control) { continue }
+    for at in 0..=sound.size {
+      var session = Session.new()
+      var shown = session.load("KLAX\n{sound[..at]}{control}{sound[at..]}")
+      for request in [Request.list, :every_report, :flagged, :next, :next, :station("KLAX")] {
+        shown.add(session.look(request))
+      }
+
+      shown.add(session.stations().join(" "))
+      expect not shown.char_list().any(char => is_control(char))
+    }
+  }
+}

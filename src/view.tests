@@ -62,6 +62,48 @@ test "the flagged view marks every bad group, in order" (pieces: List<Piece>) {
   expect marked == pieces.filter(piece => piece.is_bad).map(piece => piece.text)
 }
 
+// The words of the rows that explain a group, whatever their layout.
+fn row_words(group: Group) -> Text {
+  match group.reading {
+    :accepted(:remark, _) => group.text
+    :accepted(kind, meaning) => "{group.text} {kind.label} {meaning}"
+    :rejected(problem) => "! {group.text} {problem.label()} {problem.explanation()}"
+  }
+}
+
+fn expected_words(reports: [Report], index: Size, groups: [Group]) -> Text {
+  report = reports[index]
+  "Report {index + 1} of {reports.size}: {report.station() else "no station"} {report.text()} "
+    + groups.map(group => row_words(group)).join(" ")
+}
+
+table Word  | text: Str {
+  station   | "KJFK"
+  split     | "1 1/2SM"
+  wide      | "R04R/M0600V4000FT/U"
+  wordy     | "CAVOK"
+  trend     | "TEMPO"
+  remarks   | "RMK"
+  corrupt   | "18/19"
+  ambiguous | "2992"
+  unknown   | "é雨############################################################"
+  end       | "="
+}
+
+test "the views lose no word of a report or of its explanations" (words: List<Word>) {
+  reports = batch.parse(words.map(word => word.text).join(" "))
+  var flags = List<Text>()
+  for index, report in reports {
+    expect explanation(reports, index).words().list().join(" ")
+      == expected_words(reports, index, report.groups)
+
+    rejected = report.groups.filter(group => group.reading is :rejected(_))
+    if not rejected.is_empty() { flags.push(expected_words(reports, index, rejected)) }
+  }
+
+  expect flagged(reports).words().list().join(" ") == flags.join(" ")
+}
+
 test "no control code that was copied reaches the screen" (noise: Text) {
   control = each("\u{1b}[2J", "\u{7}", "\u{9b}", "\u{202e}", "\u{0}")
   reports = batch.parse("{control} RA{control}{noise} KJFK RMK {control}\n{noise}")
