@@ -50,15 +50,56 @@ type Indent = Size where it <= 2
 
 data Line { indent: Indent, groups: List<Sample>, has_end: Bool = false }
 
-// Each group with its reading, and the number of the report that it's in.
-fn placed_groups(lines: [Line]) -> List<(Int, Group)> {
-  var copied = "", placed = List<(Int, Group)>()
+fn written(lines: [Line]) -> Text {
+  var copied = ""
   for line in lines {
     copied.add(" ".repeat(line.indent) + line.groups.map(group => group.text).join(" "))
     copied.add(if line.has_end { "=\n" } else { "\n" })
   }
 
-  for number, report in parse(copied) {
+  copied
+}
+
+// A plain model of the rules in NOTES.md for where a report starts.
+fn model_reports(lines: [Line]) -> List<List<Sample>> {
+  var reports = List<List<Sample>>(), first_indent: Int? = none
+  for line in lines {
+    is_indented = first_indent is some(first) and line.indent > first
+    for at, group in line.groups {
+      if at == if is_indented { model_heading(line.groups) else -1 } else { 0 } {
+        reports.push([])
+        first_indent = line.indent
+      }
+
+      reports[reports.size - 1].push(group)
+    }
+
+    if line.has_end or line.groups.is_empty() { first_indent = none }
+  }
+
+  reports
+}
+
+fn model_heading(groups: [Sample]) -> Int? {
+  for at, group in groups {
+    if group == :time or (group == :wind and groups[..at].has(:code)) { return 0 }
+    if group is :wind | :mist | :remarks { return groups[..at].find(:metar) }
+  }
+
+  groups.find(:metar)
+}
+
+test "reports start where a plain model says, with any spaces and line ends" (lines: List<Line>) {
+  copied =
+    written(lines).replace(" ", each(" ", "\t", "\u{a0}  ")).replace("\n", each("\n", "\r\n", "\r"))
+  expect texts(copied)
+    == model_reports(lines).map(report => report.map(group => group.text).join(" "))
+}
+
+// Each group with its reading, and the number of the report that it's in.
+fn placed_groups(lines: [Line]) -> List<(Int, Group)> {
+  var placed = List<(Int, Group)>()
+  for number, report in parse(written(lines)) {
     for group in report.groups { placed.push((number, group)) }
   }
 

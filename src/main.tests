@@ -42,6 +42,17 @@ test "copied text over the limit is refused, and the earlier reports stay" {
   })
 }
 
+test "an empty clipboard leaves the earlier reports" {
+  with_desktop(() => {
+    copy_text("KJFK 10SM")
+    copy_text("")
+    expect run_command("", input: "read\nlist\n") == CommandResult {
+      stdout: "Read 1 report, with 0 flagged groups.\n{hint}1  KJFK  no time\n",
+      stderr: "There's no text on the clipboard.\n",
+    }
+  })
+}
+
 test "neither a missing clipboard nor a wrong command ends the session" {
   with_desktop(() => {
     expect run_command("", input: "fly\nnext\nhelp") == CommandResult {
@@ -104,6 +115,19 @@ test "reports can be pasted in, up to a full stop or the end of the input" {
     output = run_command("", input: "paste\nKJFK 1\n  1/2SM\n.\nlist\npaste\nEGLL\nEGKK").stdout
     expect output.contains("Read 1 report, with 0 flagged groups.\n1  KJFK  no time\n")
     expect output.ends_with("Read 2 reports, with 0 flagged groups.\n")
+  })
+}
+
+test "a pasted text is read just as the same text on the clipboard is" {
+  text = "KJFK 1\r\n  1/2SM RMK A.\n .\n..\n\n  BR=KLAX é\nquit\n"
+  with_desktop(() => {
+    copy_text(text)
+    output = run_command("", input: "show all\npaste\n{text}.\nshow all\n").stdout
+    (copied, some(pasted)) = output.replace(hint, "").cut_text("Paste the reports") else {
+      panic("there was no prompt to paste")
+    }
+
+    expect copied.starts_with("Read 5 reports") and pasted.cut('\n').1 == copied
   })
 }
 
