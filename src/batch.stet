@@ -44,6 +44,7 @@ fn with_plain_spaces(copied: Str) -> Text {
 // Text from a terminal may end its lines in CR.
 fn with_plain_line_ends(text: Str) -> Text {
   claim words.of(result) == words.of(text) by {
+    // Each of the two replacements keeps the words.
     words.of_line_feeds(text, "\r\n")
     words.of_line_feeds(text.bytes.replace("\r\n", "\n"), "\r")
   }

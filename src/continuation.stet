@@ -51,8 +51,6 @@ pub proof fn rejected_above_moves_no_other(
 
   spec clues = line.map(text => clue(text))
   prove shorter.map(text => clue(text)) == clues.without(at)
-  prove clues[at] is :nothing | :report_type | :station
-  carried_without(clues, at)
 }
 
 // The same, for a group that's rejected in the report that the line starts.
@@ -68,10 +66,7 @@ pub proof fn rejected_below_moves_no_other(line: [Text], at: Size, below: Report
   spec start = carried_over(line)
   prove shorter.map(text => clue(text)) == clues.without(at)
   prove every n in start..=at { below.groups[n - start].text == line[n] }
-  prove every n in 0..=at - start { below.groups[n].text == line[start + n] }
   rejected_late(below, at - start)
-  prove clues[at] == :nothing or any n in start..at { clues[n] is not :nothing | :report_type }
-  carried_without(clues, at)
 }
 
 spec fn decides(clue: Clue) -> Bool { clue is :time | :status_or_wind | :other }

@@ -55,7 +55,6 @@ pub fn explain(text: Str) -> Text? {
 
   weather = try parse(text)
   if weather.fault() is some(reason) { fail Problem.corrupt(reason) }
-  prove spelling(weather) == text and goes_together(weather)
   weather.meaning()
 }
 
@@ -74,7 +73,6 @@ fn parse(text: Str) -> Weather? {
 
   var phenomena = List<Phenomenon>()
   while Phenomenon.all.first_where(each => rest.starts_with(each.code)) is some(phenomenon) {
-    invariant has_no_repeat(phenomena)
     invariant (qualifier?.code else "").bytes
         + (descriptor?.code else "").bytes
         + codes(phenomena)

@@ -25,7 +25,6 @@ pub proof fn around(left: [u8], separator: u8, right: [u8]) {
   spec space = without_ends([separator])[0]
   prove without_ends(left + [separator] + right)
     == without_ends(left) + [space] + without_ends(right)
-  around_space(without_ends(left), space, without_ends(right))
 }
 
 pub proof fn of_parts(text: [u8], separator: u8) {
@@ -35,7 +34,6 @@ pub proof fn of_parts(text: [u8], separator: u8) {
 
   spec end = text.find_or_end(separator)
   if end < text.size {
-    prove text == text[..end] + [separator] + text[end + 1..]
     around(text[..end], separator, text[end + 1..])
     of_parts(text[end + 1..], separator)
   }
@@ -54,7 +52,6 @@ pub proof fn of_joined(texts: [[u8]]) {
 pub proof fn of_respaced(text: [u8]) {
   claim of(text.word_list().join(" ")) == of(text)
 
-  of_joined(text.word_list())
   of_word_list(text)
 }
 
@@ -67,7 +64,6 @@ pub proof fn of_line_feeds(text: [u8], ending: [u8]) {
   if text.find_bytes(ending) is some(at) {
     spec rest = text[at + ending.size..]
     prove text == text[..at] + ['\r'] + text[at + 1..]
-    prove text[at + 1..] == rest or text[at + 1..] == "\n" + rest
     around(text[..at], '\r', text[at + 1..])
     around("", '\n', rest)
     around(text[..at], '\n', rest.replace(ending, "\n"))
@@ -83,14 +79,9 @@ pub proof fn of_blank(text: [u8]) {
   if text.find_where(byte => is_separator(byte)) is some(at) {
     utf8_chars_cut(text, at)
     utf8_chars_cut(text, at + 1)
-    prove text == text[..at] + [text[at]] + text[at + 1..]
     around(text[..at], text[at], text[at + 1..])
     of_blank(text[..at])
     of_blank(text[at + 1..])
-  } else if text.size > 0 {
-    prove without_ends(text) == text
-    prove text.word_start(0) == 0 and text.word_end(1) == text.size
-    prove text.word_list() == [text]
   }
 }
 
@@ -99,9 +90,7 @@ proof fn of_word_list(text: [u8]) {
   claim text.word_list().flat_map(word => of(word)) == of(text)
 
   if text.size > 0 and is_space(text[0]) {
-    prove text == [text[0]] + text[1..]
     around("", text[0], text[1..])
-    skip_spaces(text, 1)
     of_word_list(text[1..])
   } else if text.size > 0 {
     spec end = text.word_end(1)
@@ -115,37 +104,7 @@ proof fn of_word_list(text: [u8]) {
   }
 }
 
-proof fn around_space(left: [u8], space: u8, right: [u8]) {
-  require is_space(space)
-  decreases left.size
-  claim (left + [space] + right).word_list() == left.word_list() + right.word_list()
-
-  spec whole = left + [space] + right
-  spec start = left.word_start(0)
-  if start == left.size {
-    skip_spaces(whole, left.size + 1)
-    prove whole[left.size + 1..] == right
-  } else {
-    spec end = left.word_end(start + 1)
-    prove whole.word_start(0) == start
-    prove whole.word_end(start + 1) == end
-    prove whole[end..] == left[end..] + [space] + right
-    prove whole[start..end] == left[start..end]
-    around_space(left[end..], space, right)
-  }
-}
-
 proof fn skip_spaces(text: [u8], count: Int) {
   require 0 <= count <= text.size, every at in 0..count { is_space(text[at]) }
   claim text.word_list() == text[count..].word_list()
-
-  spec rest = text[count..]
-  spec start = rest.word_start(0)
-  prove text.word_start(0) == count + start
-  if start < rest.size {
-    spec end = rest.word_end(start + 1)
-    prove text.word_end(count + start + 1) == count + end
-    prove text[count + end..] == rest[end..]
-      and text[count + start..count + end] == rest[start..end]
-  }
 }

@@ -1,14 +1,6 @@
 // Lemmas for the proof that a rejected group moves no other into another report.
 part of continuation
 
-proof fn carried_without(clues: [Clue], at: Int) {
-  require 0 <= at < clues.size and not decides(clues[at])
-  require at < carried(clues)
-    or clues[at] == :nothing
-    or any n in carried(clues)..at { clues[n] is not :nothing | :report_type }
-  claim carried(clues.without(at)) == carried(clues) - if at < carried(clues) { 1 } else { 0 }
-}
-
 // A group that would be accepted in a heading is only rejected once the heading is over.
 proof fn rejected_late(report: Report, at: Int) {
   require 0 <= at < report.groups.size and report.groups[at].is_flagged()

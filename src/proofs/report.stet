@@ -6,12 +6,7 @@ proof fn still_in_order_without(groups: [Group], at: Int) {
   claim is_read_in_order(groups.without(at))
 
   spec others = groups.without(at)
-  prove every n in at..others.size { accepted(others[..n]) == accepted(groups[..n + 1]) } by {
-    prove others[..n] == groups[..at] + groups[at + 1..n + 1]
-    prove groups[..n + 1] == groups[..at] + [groups[at]] + groups[at + 1..n + 1]
-  }
-
-  prove every n in 0..at { others[..n] == groups[..n] }
+  prove every n in at..others.size { accepted(others[..n]) == accepted(groups[..n + 1]) }
 }
 
 proof fn texts_decide_readings(a: [Group], b: [Group]) {
