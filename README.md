@@ -62,7 +62,8 @@ After its opening messages, that prints:
 - Outside the remarks, no group is accepted unless it has the form of its kind and is within the limits
   that NOTES.md gives for times, winds, visibilities, runways, temperatures and pressures.
 - A weather group is only accepted if all of it is known codes, with no phenomenon twice, none but
-  precipitation sharing the group, and no intensity for weather that has none.
+  precipitation sharing the group, and no intensity for weather that has none. The table of codes
+  itself is only tested.
 - No accepted group has the form of two kinds, and a code is only taken for the station if it can't
   be read as anything else.
 - Wind, visibility, weather and clouds between a trend and the remarks are labeled as a forecast.
