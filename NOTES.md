@@ -42,8 +42,8 @@
 - Remarks, from `RMK` on, are shown as they are, and are never flagged.
 - Wind, visibility, weather and clouds after a trend such as `TEMPO` are labeled as a forecast.
 - A group of a kind that isn't decoded, such as wind shear or a runway's state, is flagged as unknown.
-- These are ambiguous: `11/2SM`, a lone `1`, `1/2` or `3/16`, a wind from `000` that isn't calm, and four
-  digits that aren't a step of visibility in meters, such as `2992`.
+- These are ambiguous: `11/2SM`, a lone `1`, `1/2` or `3/16`, a wind from `000` that isn't calm, and
+  four digits that aren't a step of visibility in meters, such as `2992`.
 - These are corrupt, though they have the right form: a direction that isn't in tens or is past 360, a
   gust that isn't above the wind, a fraction that reports don't use, over 15 miles that isn't in
   fives, weather codes that can't go together, a dew point above the temperature, a temperature

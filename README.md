@@ -53,7 +53,8 @@ After its opening messages, that prints:
   follows it, and no other words are joined.
 
 **Rejected groups**
-- Take a rejected group out of a report, and each of the other groups is read just as it was.
+- Take a rejected group out of a report, and each of the other groups is read just as it was. That
+  leaves out one between a whole number and a fraction, as in `1 # 1/2SM`, which would then be joined.
 - Take one out of an indented line, and the line is divided just as it was between the report above
   and a new one, wherever the rejected group ended up. That's proved of one line's groups. That
   nothing else but indents, line ends and `=` decides where a report starts is only tested.
