@@ -33,6 +33,11 @@ test "a stray code doesn't hide the heading after it" {
   expect texts("KJFK 3SM\n  KLAX METAR 121253Z") == ["KJFK 3SM", "KLAX METAR 121253Z"]
 }
 
+test "a remark before the maintenance sign isn't taken for a station" {
+  expect texts("KBOS 121254Z RMK AO2\n  T01830122 TSNO $")
+    == ["KBOS 121254Z RMK AO2 T01830122 TSNO $"]
+}
+
 // One of each sort of group that bears on where a report starts.
 table Sample | text: Str {
   metar      | "METAR"
