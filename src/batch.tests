@@ -38,6 +38,38 @@ test "a remark before the maintenance sign isn't taken for a station" {
     == ["KBOS 121254Z RMK AO2 T01830122 TSNO $"]
 }
 
+// Reports as stations issue them, each as its heading and the rest.
+const issued: List<(Text, Text)> = [
+  (
+    "METAR KBOS 121254Z",
+    "AUTO 27015G25KT 240V300 1 1/2SM R04R/2000V4000FT +TSRA BR BKN008CB 18/17 A2970 RMK AO2 "
+      + "PK WND 28045/1215 WSHFT 1230 FRQ LTGICCG DSNT NW RAB05 SLP132 T01830172 TSNO $",
+  ),
+  (
+    "SPECI KDEN 030417Z",
+    "COR 35022KT 1/4SM +SN BLSN VV005 M08/M09 A2988 RMK AO2 SFC VIS 1/2 CIG 003V008 FZRANO PNO $",
+  ),
+  ("CYYZ 121200Z", "CCA 00000KT 15SM VCSH FEW040 SCT240 07/M01 A3012 RMK SC1CI2 CVCTV CLD EMBD"),
+  (
+    "METAR COR EGLL 010020Z",
+    "VRB02KT 0800 R27L/P1500N FZFG M01/M02 Q1013 RESN WS R27L BECMG TL0130 24010KT SHRA CAVOK",
+  ),
+  ("LFPG 121230Z", "NIL"),
+]
+
+test "a report is read the same wherever it's wrapped after its heading" {
+  (heading, rest) = each(issued)
+  parts = rest.words().list()
+  for first in 0..parts.size {
+    for second in first + 1..=parts.size {
+      wrapped = "{heading} {parts[..first].join(" ")}\n"
+        + "     {parts[first..second].join(" ")}\n"
+        + "     {parts[second..].join(" ")}"
+      expect parse(wrapped) == [Report.parse("{heading} {rest}")]
+    }
+  }
+}
+
 // One of each sort of group that bears on where a report starts.
 table Sample | text: Str {
   metar      | "METAR"
@@ -47,7 +79,9 @@ table Sample | text: Str {
   time       | "121253Z"
   wind       | "27010KT"
   mist       | "BR"
+  automated  | "AUTO"
   remarks    | "RMK"
+  sign       | "$"
   bad_time   | "991253Z"
 }
 
@@ -87,18 +121,32 @@ fn model_reports(lines: [Line]) -> List<List<Sample>> {
 
 fn model_heading(groups: [Sample]) -> Int? {
   for at, group in groups {
-    if group == :time or (group == :wind and groups[..at].has(:code)) { return 0 }
-    if group is :wind | :mist | :remarks { return groups[..at].find(:metar) }
+    if group == :time or (group is :automated | :wind and groups[..at].has(:code)) { return 0 }
+    if group is :automated | :wind | :mist | :remarks | :sign { return groups[..at].find(:metar) }
   }
 
   groups.find(:metar)
 }
 
+fn model_texts(lines: [Line]) -> List<Text> {
+  model_reports(lines).map(report => report.map(group => group.text).join(" "))
+}
+
+test "every indented line of up to four groups is divided where the model says" {
+  var groups: List<List<Sample>> = [[]]
+  for _ in 0..4 {
+    groups = groups.flat_map(start => Sample.all.map(last => start + [last]))
+    for indented in groups {
+      lines = [Line { indent: 0, groups: [:code] }, Line { indent: 1, groups: indented }]
+      expect texts(written(lines)) == model_texts(lines)
+    }
+  }
+}
+
 test "reports start where a plain model says, with any spaces and line ends" (lines: List<Line>) {
   copied =
     written(lines).replace(" ", each(" ", "\t", "\u{a0}  ")).replace("\n", each("\n", "\r\n", "\r"))
-  expect texts(copied)
-    == model_reports(lines).map(report => report.map(group => group.text).join(" "))
+  expect texts(copied) == model_texts(lines)
 }
 
 // Each group with its reading, and the number of the report that it's in.
