@@ -32,8 +32,8 @@
   continues it, unless it has a heading of its own. A wrapped line that isn't indented is a report
   with no station.
 - To find an indented line's heading, four-character codes, corrections, `METAR`, `SPECI` and rejected
-  groups are passed over. The line is a new report if the next group is a time, or is a status or a
-  wind and a station was passed. Otherwise a new report starts at a `METAR` or `SPECI` that was
+  groups are passed over. The line is a new report if the next group is a time, or is `AUTO`, `NIL`
+  or a wind and a station was passed. Otherwise a new report starts at a `METAR` or `SPECI` that was
   passed, and the groups before that stay with the report above.
 - The station is the first four-character code in a report, if no accepted group but `METAR`, `SPECI`
   or a correction comes before it. One that's also valid weather or visibility, such as `TSRA` or

@@ -101,7 +101,7 @@ const cavok_meaning = "10 kilometers or more, with no significant weather, no cu
 table keyword(text: Str) -> Reading? {
   "COR" or "CCA" or "CCB" or "CCC" => :accepted(:correction, "corrects an earlier report")
   "AUTO"                           => :accepted(:status, "fully automated, with no human observer")
-  "$"                              => :accepted(:status, "the station's equipment needs maintenance")
+  "$"                              => :accepted(:maintenance, "the station's equipment needs maintenance")
   "NIL"                            => :accepted(:status, "the report is missing")
   "CAVOK"                          => :accepted(:visibility, cavok_meaning)
   "RMK"                            => :accepted(:remarks_start, "the rest is remarks, which aren't decoded")
@@ -121,7 +121,8 @@ spec fn is_sound(kind: Kind, text: [u8]) -> Bool {
   match kind {
     :report_type => text is "METAR" | "SPECI"
     :correction => text is "COR" | "CCA" | "CCB" | "CCC"
-    :status => text is "AUTO" | "$" | "NIL"
+    :status => text is "AUTO" | "NIL"
+    :maintenance => text == "$"
     :remarks_start => text == "RMK"
     :time => heading.is_sound_time(text)
     :trend => trend.is_sound(text)

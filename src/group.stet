@@ -16,6 +16,7 @@ pub table Kind  | label: Str {
   trend         | "Forecast"
   remarks_start | "Remarks"
   remark        | "Remarks"
+  maintenance   | "Status"
 }
 
 // Why a group was rejected.
