@@ -7,6 +7,10 @@ test "each line is a report" {
   expect texts("KJFK  10SM{ending}KLAX\t3SM {ending}") == ["KJFK 10SM", "KLAX 3SM"]
 }
 
+test "a line separator ends a report" {
+  expect texts("KJFK RMK AO2\u{2028}KLAX 18/19") == ["KJFK RMK AO2", "KLAX 18/19"]
+}
+
 test "an = ends a report" {
   expect texts("EGLL Q1013= EGKK Q1012 =\n  BR==") == ["EGLL Q1013", "EGKK Q1012", "BR"]
 }
