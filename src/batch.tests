@@ -2,13 +2,33 @@ import ./group { Group }
 
 fn texts(copied: Str) -> List<Text> { parse(copied).map(report => report.text()) }
 
+// CR LF, and each character after which Unicode says that a line must break.
+const line_ends: List<Text> = [
+  "\r\n",
+  "\n",
+  "\u{b}",
+  "\u{c}",
+  "\r",
+  "\u{85}",
+  "\u{2028}",
+  "\u{2029}",
+]
+
 test "each line is a report" {
-  ending = each("\n", "\r\n", "\r", "\n \n")
+  ending = each(line_ends + ["\n \n"])
   expect texts("KJFK  10SM{ending}KLAX\t3SM {ending}") == ["KJFK 10SM", "KLAX 3SM"]
 }
 
 test "a line separator ends a report" {
   expect texts("KJFK RMK AO2\u{2028}KLAX 18/19") == ["KJFK RMK AO2", "KLAX 18/19"]
+}
+
+test "a character ends a report if it's a line end or an =, and not otherwise" {
+  for number in 0..=0xffff {
+    char = Char.of(u32(number)) else continue
+    count = if char == '=' or line_ends.has("{char}") { 2 } else { 1 }
+    expect parse("KJFK RMK{char}KLAX").size == count
+  }
 }
 
 test "an = ends a report" {
@@ -148,8 +168,7 @@ test "every indented line of up to four groups is divided where the model says" 
 }
 
 test "reports start where a plain model says, with any spaces and line ends" (lines: List<Line>) {
-  copied =
-    written(lines).replace(" ", each(" ", "\t", "\u{a0}  ")).replace("\n", each("\n", "\r\n", "\r"))
+  copied = written(lines).replace(" ", each(" ", "\t", "\u{a0}  ")).replace("\n", each(line_ends))
   expect texts(copied) == model_texts(lines)
 }
 
