@@ -27,7 +27,7 @@ pub fn parse(copied: Str) -> List<Report> {
   reports
 }
 
-// Text from a web page may have no-break spaces.
+// Text from a web page may have no-break spaces, and a word processor has line breaks of its own.
 fn with_plain_spaces(copied: Str) -> Text {
   claim result == spaced(copied.chars.remaining())
 
@@ -35,7 +35,11 @@ fn with_plain_spaces(copied: Str) -> Text {
   for char in copied.chars {
     invariant plain.bytes + spaced(_rest.chars.remaining()) == spaced(copied.chars.remaining())
 
-    plain.push_char(if char.is_space() and char is not '\n' | '\r' { ' ' } else { char })
+    plain.push_char(match char {
+      '\n' | '\r' => char
+      '\u{b}' | '\u{c}' | '\u{85}' | '\u{2028}' | '\u{2029}' => '\n'
+      else => if char.is_space() { ' ' } else { char }
+    })
   }
 
   plain
@@ -123,8 +127,11 @@ pub spec fn copied_words(copied: Str) -> [[u8]] {
   words.of(spaced(copied.trim_prefix("\u{feff}").chars.remaining()))
 }
 
-spec fn spaced(chars: [Char]) -> [u8] {
-  chars.flat_map(char => if char is '\n' | '\r' or not char.is_space() { "{char}" } else { " " })
+spec fn spaced(chars: [Char]) -> [u8] { chars.flat_map(char => plain_form(char)) }
+
+spec fn plain_form(char: Char) -> [u8] {
+  if Int(char) is 11 | 12 | 0x85 | 0x2028 | 0x2029 { return "\n" }
+  if char is '\n' | '\r' or not char.is_space() { "{char}" } else { " " }
 }
 
 pub spec fn words_in(reports: [Report]) -> [[u8]] {
