@@ -23,6 +23,10 @@ test "a line separator ends a report" {
   expect texts("KJFK RMK AO2\u{2028}KLAX 18/19") == ["KJFK RMK AO2", "KLAX 18/19"]
 }
 
+test "a bulletin's CR CR LF is one line end" {
+  expect texts("KJFK 1\r\r\n     1/2SM BR=\r\r\n") == ["KJFK 1 1/2SM BR"]
+}
+
 test "a character ends a report if it's a line end or an =, and not otherwise" {
   for number in 0..=0xffff {
     char = Char.of(u32(number)) else continue
