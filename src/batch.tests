@@ -2,9 +2,10 @@ import ./group { Group }
 
 fn texts(copied: Str) -> List<Text> { parse(copied).map(report => report.text()) }
 
-// CR LF, and each character after which Unicode says that a line must break.
+// CR LF, a bulletin's CR CR LF, and each character after which Unicode says that a line must break.
 const line_ends: List<Text> = [
   "\r\n",
+  "\r\r\n",
   "\n",
   "\u{b}",
   "\u{c}",
@@ -87,11 +88,12 @@ const issued: List<(Text, Text)> = [
 
 test "a report is read the same wherever it's wrapped after its heading" {
   (heading, rest) = each(issued)
+  ending = each(line_ends)
   parts = rest.words().list()
   for first in 0..parts.size {
     for second in first + 1..=parts.size {
-      wrapped = "{heading} {parts[..first].join(" ")}\n"
-        + "     {parts[first..second].join(" ")}\n"
+      wrapped = "{heading} {parts[..first].join(" ")}{ending}"
+        + "     {parts[first..second].join(" ")}{ending}"
         + "     {parts[second..].join(" ")}"
       expect parse(wrapped) == [Report.parse("{heading} {rest}")]
     }
