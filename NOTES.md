@@ -31,7 +31,7 @@
 - A report ends at `=` or with its line. A line that's indented further than the report's first
   continues it, unless it has a heading of its own. A wrapped line that isn't indented is a report
   with no station.
-- A line ends at LF, CR, CR LF, a vertical tab, a form feed, U+0085, U+2028 or U+2029.
+- A line ends at LF, CR, CR LF, CR CR LF, a vertical tab, a form feed, U+0085, U+2028 or U+2029.
 - To find an indented line's heading, four-character codes, corrections, `METAR`, `SPECI` and rejected
   groups are passed over. The line is a new report if the next group is a time, or is `AUTO`, `NIL`
   or a wind and a station was passed. Otherwise a new report starts at a `METAR` or `SPECI` that was

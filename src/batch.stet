@@ -45,15 +45,16 @@ fn with_plain_spaces(copied: Str) -> Text {
   plain
 }
 
-// Text from a terminal may end its lines in CR.
+// Text from a terminal may end its lines in CR, and a weather bulletin ends them in CR CR LF.
 fn with_plain_line_ends(text: Str) -> Text {
   claim words.of(result) == words.of(text) by {
-    // Each of the two replacements keeps the words.
-    words.of_line_feeds(text, "\r\n")
-    words.of_line_feeds(text.bytes.replace("\r\n", "\n"), "\r")
+    // Each of the three replacements keeps the words.
+    words.of_line_feeds(text, "\r\r\n")
+    words.of_line_feeds(text.bytes.replace("\r\r\n", "\n"), "\r\n")
+    words.of_line_feeds(text.bytes.replace("\r\r\n", "\n").replace("\r\n", "\n"), "\r")
   }
 
-  text.replace("\r\n", "\n").replace("\r", "\n")
+  text.replace("\r\r\n", "\n").replace("\r\n", "\n").replace("\r", "\n")
 }
 
 // A report ends at an "=" or with its line, unless the next line is indented further than its

@@ -57,7 +57,7 @@ pub proof fn of_respaced(text: [u8]) {
 
 // So does changing how the lines end.
 pub proof fn of_line_feeds(text: [u8], ending: [u8]) {
-  require ending == "\r\n" or ending == "\r"
+  require ending == "\r\r\n" or ending == "\r\n" or ending == "\r"
   decreases text.size
   claim of(text.replace(ending, "\n")) == of(text)
 
@@ -66,6 +66,7 @@ pub proof fn of_line_feeds(text: [u8], ending: [u8]) {
     prove text == text[..at] + ['\r'] + text[at + 1..]
     around(text[..at], '\r', text[at + 1..])
     around("", '\n', rest)
+    around("", '\r', "\n".bytes + rest)
     around(text[..at], '\n', rest.replace(ending, "\n"))
     of_line_feeds(rest, ending)
   }
