@@ -15,6 +15,12 @@ test "runway visual ranges that can't be right" {
   expect explained(each("R04X/2000", "R04/200FT", "R04/", "R04/2000V")) == "CORRUPT: {malformed}"
 }
 
+test "bounds that no distance could meet" {
+  expect explained("R04/M0000") == "CORRUPT: a range can't be less than 0"
+  expect explained(each("R04/P2000VM2000", "R04/P2000V2000", "R04/2000VM2000"))
+    == "CORRUPT: the lowest range is above the highest"
+}
+
 test "the state of a runway's surface isn't called corrupt" {
   expect explained(each("R24L/290050", "R88/CLRD70", "R06/8///95")).starts_with("UNKNOWN")
 }

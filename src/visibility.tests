@@ -50,6 +50,10 @@ test "visibilities that can't be right" {
     == "CORRUPT: {malformed}"
 }
 
+test "no visibility is less than nothing" {
+  expect explained("M0SM") == "CORRUPT: a visibility can't be less than 0"
+}
+
 const fractions = "1/2 1/4 3/4 1/8 3/8 5/8 7/8 1/16 3/16 5/16 7/16 9/16 11/16 13/16 15/16"
 
 // Every way to write a number in up to this many digits, with its value.
