@@ -13,3 +13,10 @@ pub spec fn is_field(count: Int, field: [u8]) -> Bool {
 }
 
 pub spec fn value(field: [u8]) -> Int { value_of_digits(field, 10) }
+
+// Counts in tenths, so as to put a number with M (less than) just below itself, and one with P
+// (more than) just above.
+pub spec fn tenths_with_bound(field: [u8]) -> Int {
+  if field.starts_with("M") { return 10 * value(field[1..]) - 1 }
+  if field.starts_with("P") { 10 * value(field[1..]) + 1 } else { 10 * value(field) }
+}

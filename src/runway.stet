@@ -103,8 +103,9 @@ spec fn is_range(field: [u8]) -> Bool {
   range = if has_tendency { without("/", field[..field.size - 1]) } else { field }
   match without("FT", range).cut('V') {
     (only, none) => is_distance(only)
-    (low, some(high)) =>
-      is_distance(low) and is_distance(high) and distance_value(low) <= distance_value(high)
+    (low, some(high)) => is_distance(low)
+      and is_distance(high)
+      and digits.tenths_with_bound(low) <= digits.tenths_with_bound(high)
   }
 }
 
@@ -113,8 +114,8 @@ spec fn without(ending: [u8], field: [u8]) -> [u8] {
 }
 
 spec fn is_distance(field: [u8]) -> Bool {
-  digits.is_field(4, field)
-    or (field.size == 5 and field[0] is 'M' | 'P' and digits.is_field(4, field[1..]))
+  digits.is_field(4, if field.get(0) is some('M' | 'P') { field[1..] } else { field })
+    and digits.tenths_with_bound(field) >= 0
 }
 
 spec fn distance_value(field: [u8]) -> Int { digits.value(field[max(field.size - 4, 0)..]) }

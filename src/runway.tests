@@ -38,10 +38,11 @@ test "every runway" {
   }
 }
 
-table Bound | code: Str | words: Str {
-  exact     | ""        | ""
-  under     | "M"       | "less than "
-  over      | "P"       | "more than "
+// `offset` gives a distance that meets the bound.
+table Bound | code: Str | words: Str   | offset: F64 {
+  exact     | ""        | ""           | 0.0
+  under     | "M"       | "less than " | -0.25
+  over      | "P"       | "more than " | 0.25
 }
 
 test "every range, with each bound, unit and tendency" {
@@ -58,7 +59,11 @@ test "every range, with each bound, unit and tendency" {
   )
   for range in 0..10_000 {
     expect explained("R27/{bound.code}{range.zero_pad(4)}{unit}{tendency}")
-      == "Runway range: on runway 27, {bound.words}{range.with_commas()} {unit_words}{clause}"
+      == if F64(range) + bound.offset >= 0.0 {
+        "Runway range: on runway 27, {bound.words}{range.with_commas()} {unit_words}{clause}"
+      } else {
+        "CORRUPT: a range can't be less than 0"
+      }
   }
 }
 
@@ -70,7 +75,7 @@ test "a range that varies from any distance to one just below it, at it or above
       text = "R27/{first.code}{low.zero_pad(4)}V{second.code}{high.zero_pad(4)}FT"
       span = "{first.words}{low.with_commas()} to {second.words}{high.with_commas()}"
       expect verdict(text)
-        == if low <= high {
+        == if 0.0 <= F64(low) + first.offset <= F64(high) + second.offset {
           "Runway range: on runway 27, varying from {span} feet"
         } else {
           "CORRUPT"

@@ -134,7 +134,10 @@ table direction_clause(suffix: Str) -> Str? {
 pub spec fn is_sound(text: [u8]) -> Bool {
   if text is "////" | "////SM" { return true }
   if text.ends_with("SM") {
-    is_miles(text[if text[0] is 'M' | 'P' { 1 } else { 0 }..text.size - 2])
+    field = text[..text.size - 2]
+    miles = field[if text[0] is 'M' | 'P' { 1 } else { 0 }..]
+    is_miles(miles)
+      and (not digits.is_field(miles.size, miles) or digits.tenths_with_bound(field) >= 0)
   } else {
     text.size >= 4
       and is_meters(text[..4])

@@ -75,8 +75,9 @@ table Bound | code: Str | words: Str {
 test "every whole number of miles" {
   bound = each(Bound.all)
   for (numeral, miles) in numerals(4) {
-    is_used =
-      numeral.size <= 3 and (miles <= 15 or numeral.ends_with("0") or numeral.ends_with("5"))
+    is_used = numeral.size <= 3
+      and (miles <= 15 or numeral.ends_with("0") or numeral.ends_with("5"))
+      and (miles > 0 or bound != :under)
     noun = if miles == 1 { "mile" } else { "miles" }
     expect verdict("{bound.code}{numeral}SM")
       == if is_used { "Visibility: {bound.words}{miles} statute {noun}" } else { "CORRUPT" }
