@@ -50,7 +50,8 @@
   fives, weather codes that can't go together, a dew point above the temperature, a temperature
   outside -90 to 60 °C, and a pressure outside 25.00 to 32.50 inches or 850 to 1100 hectopascals.
 - So are a day that isn't from 1 to 31, a time past 23:59 other than `TL2400`, a runway that isn't
-  from 01 to 36, and a runway range that varies from a higher distance to a lower.
+  from 01 to 36, a distance of less than 0 such as `M0SM`, and a runway range that varies from a
+  higher distance to a lower. There `M2000` is just below `2000`, and `P2000` is just above.
 - A visibility over 15 miles can't have a fraction, and a fraction can't be padded, as in `01/2SM`.
 - A wind may vary from or to `000`. A gust of `P99`, which is more than 99, is above a wind of `99` or
   `P99`.

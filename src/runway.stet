@@ -41,7 +41,7 @@ fn explain_range(field: Str) -> Text {
     (first, some(second)) => {
       low = parse_distance(first)
       high = parse_distance(second)
-      if low.value > high.value {
+      if low.tenths() > high.tenths() {
         fail Problem.corrupt("the lowest range is above the highest")
       }
 
@@ -52,24 +52,29 @@ fn explain_range(field: Str) -> Text {
   "{distances} {unit}{tendency?.clause else ""}"
 }
 
-type Distance { bound: Str, value: Int }
-
-fn parse_distance(field: Str) -> Distance {
-  claim if succeeds { is_distance(field) and result.value == distance_value(field) }
-
-  bound = if field.starts_with("M") {
-    "less than "
-  } else if field.starts_with("P") {
-    "more than "
-  } else {
-    ""
-  }
-
-  number = if bound.is_empty() { field } else { field[1..] }
-  Distance { bound, value: digits.exactly(4, number) else fail Problem.corrupt(malformed) }
+// A bound puts the real distance a little below or above its number, which `tenths` stands for.
+table Bound | code: Str | words: Str   | tenths: Int {
+  under     | "M"       | "less than " | -1
+  over      | "P"       | "more than " | 1
+  exact     | ""        | ""           | 0
 }
 
-fn Distance.text(self) -> Text { "{@bound}{@value.with_commas()}" }
+type Distance { bound: Bound, value: Size }
+
+fn parse_distance(field: Str) -> Distance {
+  claim if succeeds {
+    is_distance(field) and result.tenths() == digits.tenths_with_bound(field)
+  }
+
+  bound = [Bound.under, Bound.over].first_where(each => field.starts_with(each.code)) else :exact
+  value = digits.exactly(4, field.trim_prefix(bound.code)) else fail Problem.corrupt(malformed)
+  if bound == :under and value == 0 { fail Problem.corrupt("a range can't be less than 0") }
+  Distance { bound, value }
+}
+
+fn Distance.tenths(self) -> Int { 10 * @value + @bound.tenths }
+
+fn Distance.text(self) -> Text { "{@bound.words}{@value.with_commas()}" }
 
 table Tendency | code: Str | clause: Str {
   up           | "U"       | ", improving"
@@ -117,5 +122,3 @@ spec fn is_distance(field: [u8]) -> Bool {
   digits.is_field(4, if field.get(0) is some('M' | 'P') { field[1..] } else { field })
     and digits.tenths_with_bound(field) >= 0
 }
-
-spec fn distance_value(field: [u8]) -> Int { digits.value(field[max(field.size - 4, 0)..]) }

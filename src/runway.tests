@@ -39,14 +39,14 @@ test "every runway" {
 }
 
 // `offset` gives a distance that meets the bound.
-table Bound | code: Str | words: Str   | offset: F64 {
-  exact     | ""        | ""           | 0.0
-  under     | "M"       | "less than " | -0.25
-  over      | "P"       | "more than " | 0.25
+table Prefix | code: Str | words: Str   | offset: F64 {
+  exact      | ""        | ""           | 0.0
+  under      | "M"       | "less than " | -0.25
+  over       | "P"       | "more than " | 0.25
 }
 
 test "every range, with each bound, unit and tendency" {
-  bound = each(Bound.all)
+  bound = each(Prefix.all)
   (unit, unit_words) = each(("", "meters"), ("FT", "feet"))
   (tendency, clause) = each(
     ("", ""),
@@ -68,8 +68,8 @@ test "every range, with each bound, unit and tendency" {
 }
 
 test "a range that varies from any distance to one just below it, at it or above it" {
-  first = each(Bound.all)
-  second = each(Bound.all)
+  first = each(Prefix.all)
+  second = each(Prefix.all)
   for low in 0..10_000 {
     for high in [low - 1, low, low + 1, 0, 9999].filter(distance => 0 <= distance <= 9999) {
       text = "R27/{first.code}{low.zero_pad(4)}V{second.code}{high.zero_pad(4)}FT"

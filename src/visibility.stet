@@ -30,7 +30,11 @@ pub fn explain(text: Str) -> Text? {
 }
 
 fn explain_miles(field: Str) -> Text {
-  if field.strip_prefix("M") is some(bound) { return "less than {distance_in_miles(bound)}" }
+  if field.strip_prefix("M") is some(bound) {
+    if bound.parse_digits(10) == 0 { fail Problem.corrupt("a visibility can't be less than 0") }
+    return "less than {distance_in_miles(bound)}"
+  }
+
   if field.strip_prefix("P") is some(bound) { return "more than {distance_in_miles(bound)}" }
   distance_in_miles(field)
 }
