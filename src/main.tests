@@ -154,3 +154,20 @@ test "at a terminal, a paste of several lines is read, and Ctrl-C abandons one" 
     expect program.wait_for_exit(1s) == 0
   })
 }
+
+test "at a terminal, reports that are pasted one at a time stay apart" {
+  with_desktop(() => {
+    program = start_command("PAGER=", has_terminal: true)
+    press(program, "paste\r", "paste>")
+    press(program, "\u{1b}[200~KJFK RMK AO2\r\u{1b}[201~", "AO2")
+    press(program, "\u{1b}[200~KLAX 18/19\r\u{1b}[201~\r.\r", "Read 2 reports, with 1 flagged")
+  })
+}
+
+test "at a terminal that sends a paste as keys, a tab is still a space" {
+  with_desktop(() => {
+    program = start_command("PAGER=", has_terminal: true)
+    press(program, "paste\r", "paste>")
+    press(program, "KJFK 1\t1/2SM\r\tBR\r.\r", "Read 1 report, with 0 flagged")
+  })
+}
