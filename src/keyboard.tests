@@ -1,0 +1,59 @@
+import codec
+import server/scenarios { HostProcess, becomes_true, run_command, start_command }
+
+with scenarios
+
+const limit = 100
+
+// Prints a block's bytes, and then the command after it.
+fn echo() -> u8 {
+  var input = Keyboard.new()
+  {
+    block = input.read_block(limit) catch BlockTooLong(_) { "too long" }
+    next = input.read_command(no_completions) else ""
+    Console.print("<{codec.hex(block else "abandoned")} {next}>")
+  } catch _ {
+    return 1
+  }
+
+  0
+}
+
+fn echoed(block: Str, next: Str) -> Text { "<{codec.hex(block)} {next}>" }
+
+table Piece  | text: Str {
+  group      | "1/2SM"
+  accent     | "é"
+  space      | " "
+  tab        | "\t"
+  line_break | "\n"
+}
+
+// Some text, which the terminal either marks as a paste or sends as keys.
+data Burst { pieces: List<Piece>, is_marked: Bool }
+
+fn marked(text: Str) -> Text { "\u{1b}[200~{text}\u{1b}[201~" }
+
+fn expect_at_terminal(keys: Str, expected: Str) {
+  scenarios.run(echo, autostart: false, () => {
+    program = start_command("", has_terminal: true)
+    expect becomes_true(1s, () => program.terminal_output().contains("paste>"))
+    program.type_text(keys)
+    expect program.wait_for_exit(1m) == 0
+    expect program.terminal_output().contains(expected)
+  })
+}
+
+test "a terminal's text is handed over as it is, however it arrives" (bursts: List<Burst>) {
+  var text = "", keys = ""
+  for burst in bursts {
+    part = burst.pieces.map(piece => piece.text).join("")
+    sent = part.replace("\n", "\r")
+    text.add(part)
+    keys.add(if burst.is_marked { marked(sent) } else { sent })
+  }
+
+  text.add("\n")
+  block = if text.size > limit { "too long" } else { text[..] }
+  expect_at_terminal("{keys}\r.\rlist\r", echoed(block, "list"))
+}
