@@ -46,7 +46,7 @@ fn with_plain_spaces(copied: Str) -> Text {
 }
 
 // Text from a terminal may end its lines in CR, and a weather bulletin ends them in CR CR LF.
-fn with_plain_line_ends(text: Str) -> Text {
+pub fn with_plain_line_ends(text: Str) -> Text {
   claim words.of(result) == words.of(text) by {
     // Each of the three replacements keeps the words.
     words.of_line_feeds(text, "\r\r\n")

@@ -3,7 +3,9 @@ import io
 import screen_io
 import terminal
 import extra/prompt
-import extra/term_ui { Completions, no_completions }
+import extra/term_ui as ui { Completions }
+import extra/tui
+import ./batch
 
 pub type Keyboard { commands: prompt.Input, plain: io.Reader }
 
@@ -16,7 +18,8 @@ pub fn Keyboard.new() -> Keyboard {
 // Returns none at the end of the input. Ctrl-C discards the line, and asks again.
 pub fn Keyboard.read_command(edit self, complete: fn(Str) -> Completions) -> Text? {
   loop {
-    match read_line(edit @commands, edit @plain, complete) {
+    typed = at_terminal(screen => with screen_io.ScreenIo = screen { @commands.read(complete) })
+    match typed else read_plain(edit @plain) {
       :text(line) => return line
       :interrupted => {}
       :eof => return none
@@ -28,17 +31,19 @@ pub fn Keyboard.read_command(edit self, complete: fn(Str) -> Completions) -> Tex
 // Ctrl-C. Fails if they come to more than `max_bytes`, but only once they've ended, so that the
 // rest of a long paste isn't taken for commands.
 pub fn Keyboard.read_block(edit self, max_bytes: Int) -> Text? {
-  var editor = prompt.Input.new("paste> ", []), block = "", is_too_long = false
+  var block = "", is_too_long = false
   loop {
     // At a terminal, one entry may be many lines that were pasted together.
-    entry = match read_line(edit editor, edit @plain, no_completions) {
-      :text(typed) => typed
+    typed = at_terminal(screen => with screen_io.ScreenIo = screen { edit_pasted() })
+    entry = match typed else read_plain(edit @plain) {
+      :text(text) => text
       :interrupted => return none
       :eof => break
     }
 
-    is_last = entry == "." or entry.ends_with("\n.")
-    lines = if is_last { "{entry.trim_suffix(".")}" } else { "{entry}\n" }
+    unended = entry.trim_suffix("\n")
+    is_last = unended == "." or unended.ends_with("\n.")
+    lines = if is_last { "{unended.trim_suffix(".")}" } else { "{entry}\n" }
     if block.size + lines.size > max_bytes { is_too_long = true } else { block.add(lines) }
     if is_last { break }
   }
@@ -47,18 +52,47 @@ pub fn Keyboard.read_block(edit self, max_bytes: Int) -> Text? {
   block
 }
 
-fn read_line(
-  edit editor: prompt.Input,
-  edit plain: io.Reader,
-  complete: fn(Str) -> Completions,
-) -> prompt.LineResult {
+// Asks at the terminal. Returns none if the input doesn't come from one that has an editor's keys.
+fn at_terminal<E>(ask: fn(terminal.PromptIo) -> prompt.LineResult fails E) -> prompt.LineResult? {
   // Without this test, the editor would take over the terminal once piped commands ran out.
-  if Terminal.is_terminal(:input) {
-    {
-      return terminal.prompt(screen => with screen_io.ScreenIo = screen { editor.read(complete) })
-    } catch terminal.NoTerminal(_) {}
-  }
+  if not Terminal.is_terminal(:input) { return none }
+  terminal.prompt(screen => ask(screen)) catch terminal.NoTerminal(_) { none }
+}
 
+fn read_plain(edit plain: io.Reader) -> prompt.LineResult {
   line = plain.read_line() else return :eof
   :text(line.utf8_lossy())
+}
+
+const paste_label = "paste> "
+
+// Reads up to Enter. A prompt.Input would drop tabs, and the line break at the end of a short
+// paste.
+fn edit_pasted() -> prompt.LineResult {
+  var editor = tui.Editor.new([]), entry = prompt.LineResult.interrupted
+  _ = ui.run_without_undo(ui.Options { leaves_type_ahead: true }, (edit provider) => {
+    with ui.View = edit provider {
+      ui.intercept_keys(event => match event {
+        :paste(text) => editor.handle_event(:paste(batch.with_plain_line_ends(text)))
+        :key(:tab, :plain) => editor.handle_event(:paste("\t"))
+        else => false
+      })
+
+      ui.row(() => {
+        ui.label(paste_label)
+        if ui.command_input("pasted", edit editor) {
+          entry = :text(editor.text())
+          ui.print(paste_label + editor.text())
+          ui.quit()
+        }
+      })
+
+      if editor.text().is_empty() and ui.is_pressed(:char('d'), mods: :ctrl) {
+        entry = :eof
+        ui.quit()
+      }
+    }
+  })
+
+  entry
 }

@@ -10,7 +10,7 @@ fn echo() -> u8 {
   var input = Keyboard.new()
   {
     block = input.read_block(limit) catch BlockTooLong(_) { "too long" }
-    next = input.read_command(no_completions) else ""
+    next = input.read_command(ui.no_completions) else ""
     Console.print("<{codec.hex(block else "abandoned")} {next}>")
   } catch _ {
     return 1
@@ -34,14 +34,21 @@ data Burst { pieces: List<Piece>, is_marked: Bool }
 
 fn marked(text: Str) -> Text { "\u{1b}[200~{text}\u{1b}[201~" }
 
-fn expect_at_terminal(keys: Str, expected: Str) {
+fn output_at_terminal(keys: Str) -> Text {
+  var output = ""
   scenarios.run(echo, autostart: false, () => {
     program = start_command("", has_terminal: true)
     expect becomes_true(1s, () => program.terminal_output().contains("paste>"))
     program.type_text(keys)
     expect program.wait_for_exit(1m) == 0
-    expect program.terminal_output().contains(expected)
+    output = program.terminal_output()
   })
+
+  output
+}
+
+fn expect_at_terminal(keys: Str, expected: Str) {
+  expect output_at_terminal(keys).contains(expected)
 }
 
 test "a terminal's text is handed over as it is, however it arrives" (bursts: List<Burst>) {
@@ -56,4 +63,21 @@ test "a terminal's text is handed over as it is, however it arrives" (bursts: Li
   text.add("\n")
   block = if text.size > limit { "too long" } else { text[..] }
   expect_at_terminal("{keys}\r.\rlist\r", echoed(block, "list"))
+}
+
+test "at a terminal, a block ends at a full stop, typed or pasted, or at Ctrl-D" {
+  keys = each("BR\r.\r", "BR\r{marked(".\r")}\r", "{marked("BR\r.\r")}\r", "BR\u{4}\r\u{4}")
+  expect_at_terminal("{keys}list\r", echoed("BR\n", "list"))
+}
+
+test "at a terminal, a paste's line ends become LF, and it can be edited" {
+  ending = each("\r", "\n", "\r\n", "\r\r\n")
+  pasted = marked("1{ending} 1/2SMX")
+  expect_at_terminal("{pasted}\u{7f}\r.\rlist\r", echoed("1\n 1/2SM\n", "list"))
+}
+
+test "no pasted control code is echoed to the terminal" {
+  control = each("\u{1b}]0;", "\u{7}", "\u{9b}", "\u{202e}", "\u{0}", "\u{3}")
+  output = output_at_terminal("{marked("RA{control}BR")}\r.\rlist\r")
+  expect output.contains(echoed("RA{control}BR\n", "list")) and not output.contains(control)
 }
