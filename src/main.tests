@@ -143,6 +143,15 @@ test "a paste over the limit is refused whole, and none of it is taken for a com
   })
 }
 
+test "a piped paste has the same limit as the clipboard, whatever ends its lines" {
+  with_desktop(() => {
+    over = run_command("", input: "paste\n{"EGLL".pad_end(999_999)}\r\n.\r\n")
+    expect over.stderr.ends_with("longer than 1,000,000 bytes, so none of it was read.\n")
+    within = run_command("", input: "paste\n{"EGLL".pad_end(1_000_000)}")
+    expect within.stdout.ends_with("Read 1 report, with 0 flagged groups.\n")
+  })
+}
+
 test "at a terminal, a paste of several lines is read, and Ctrl-C abandons one" {
   with_desktop(() => {
     program = start_command("PAGER=", has_terminal: true)
