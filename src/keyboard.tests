@@ -11,7 +11,7 @@ fn echo() -> u8 {
   {
     block = input.read_block(limit) catch BlockTooLong(_) { "too long" }
     next = input.read_command(ui.no_completions) else ""
-    Console.print("<{codec.hex(block else "abandoned")} {next}>")
+    Console.print(echoed(block else "abandoned", next.trim()))
   } catch _ {
     return 1
   }
@@ -80,4 +80,24 @@ test "no pasted control code is echoed to the terminal" {
   control = each("\u{1b}]0;", "\u{7}", "\u{9b}", "\u{202e}", "\u{0}", "\u{3}")
   output = output_at_terminal("{marked("RA{control}BR")}\r.\rlist\r")
   expect output.contains(echoed("RA{control}BR\n", "list")) and not output.contains(control)
+}
+
+type Length = Size where it <= 2 * limit
+
+test "piped text is handed over as it is, or refused by its size" (
+  pieces: List<Piece>,
+  size: Length,
+) {
+  ending = each("\n", "\r\n", "\r\r\n")
+  lines = pieces.map(piece => piece.text).join("").replace("\n", ending)
+  scenarios.run(echo, autostart: false, () => {
+    for wanted in [size, limit, limit + 1] {
+      // It ends either at a full stop or with the input.
+      for (last, after, next) in [(ending, ".{ending}list{ending}", "list"), ("", "", "")] {
+        text = lines + " ".repeat(max(wanted - lines.size - last.size, 0)) + last
+        block = if text.size > limit { "too long" } else { text[..] }
+        expect run_command("", input: text + after).stdout == echoed(block, next) + "\n"
+      }
+    }
+  })
 }
