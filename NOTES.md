@@ -58,6 +58,9 @@
 - `M00` is just below 0 °C, so `M00/00` has a dew point above its temperature.
 - The clipboard is read at the start and on `read`, and at no other time. If it's empty, unreadable or
   too long, the earlier reports stay.
+- The limit counts the line end before a paste's full stop. At a terminal, each line end counts as one
+  byte. A byte that isn't UTF-8 is replaced by U+FFFD, and counts as three.
+- At a terminal, a `.` line in the middle of one paste is part of the text, and doesn't end it.
 - After `goto`, the current report is the station's last. `list`, `show all` and `flagged` don't
   change it.
 - The history of commands lasts for one run, and nothing is saved.

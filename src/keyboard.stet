@@ -11,6 +11,8 @@ pub type Keyboard { commands: prompt.Input, plain: io.Reader }
 
 pub type BlockTooLong {}
 
+const line_end = ascii_set("\r\n")
+
 pub fn Keyboard.new() -> Keyboard {
   Keyboard { commands: prompt.Input.new("metar> ", []), plain: io.stdin() }
 }
@@ -19,10 +21,11 @@ pub fn Keyboard.new() -> Keyboard {
 pub fn Keyboard.read_command(edit self, complete: fn(Str) -> Completions) -> Text? {
   loop {
     typed = at_terminal(screen => with screen_io.ScreenIo = screen { @commands.read(complete) })
-    match typed else read_plain(edit @plain) {
-      :text(line) => return line
-      :interrupted => {}
-      :eof => return none
+    match typed {
+      some(:text(line)) => return line
+      some(:interrupted) => {}
+      some(:eof) => return none
+      none => return @plain.read_line()?.utf8_lossy()
     }
   }
 }
@@ -35,15 +38,15 @@ pub fn Keyboard.read_block(edit self, max_bytes: Int) -> Text? {
   loop {
     // At a terminal, one entry may be many lines that were pasted together.
     typed = at_terminal(screen => with screen_io.ScreenIo = screen { edit_pasted() })
-    entry = match typed else read_plain(edit @plain) {
+    entry = match typed else read_pasted_line(edit @plain) {
       :text(text) => text
       :interrupted => return none
       :eof => break
     }
 
-    unended = entry.trim_suffix("\n")
+    unended = entry.trim_end_chars(line_end)
     is_last = unended == "." or unended.ends_with("\n.")
-    lines = if is_last { "{unended.trim_suffix(".")}" } else { "{entry}\n" }
+    lines = if is_last { unended.trim_suffix(".") } else { entry[..] }
     if block.size + lines.size > max_bytes { is_too_long = true } else { block.add(lines) }
     if is_last { break }
   }
@@ -59,15 +62,18 @@ fn at_terminal<E>(ask: fn(terminal.PromptIo) -> prompt.LineResult fails E) -> pr
   terminal.prompt(screen => ask(screen)) catch terminal.NoTerminal(_) { none }
 }
 
-fn read_plain(edit plain: io.Reader) -> prompt.LineResult {
-  line = plain.read_line() else return :eof
-  :text(line.utf8_lossy())
+// The line keeps whatever ended it, so that a text is as long here as on the clipboard.
+fn read_pasted_line(edit plain: io.Reader) -> prompt.LineResult {
+  start = plain.position()
+  line = plain.read_until('\n') else return :eof
+  has_line_feed = plain.position() > start + line.size
+  :text(line.utf8_lossy() + if has_line_feed { "\n" } else { "" })
 }
 
 const paste_label = "paste> "
 
-// Reads up to Enter. A prompt.Input would drop tabs, and the line break at the end of a short
-// paste.
+// Reads up to Enter, which ends the line. A prompt.Input would drop tabs, and the line break at the
+// end of a short paste.
 fn edit_pasted() -> prompt.LineResult {
   var editor = tui.Editor.new([]), entry = prompt.LineResult.interrupted
   _ = ui.run_without_undo(ui.Options { leaves_type_ahead: true }, (edit provider) => {
@@ -81,7 +87,7 @@ fn edit_pasted() -> prompt.LineResult {
       ui.row(() => {
         ui.label(paste_label)
         if ui.command_input("pasted", edit editor) {
-          entry = :text(editor.text())
+          entry = :text(editor.text() + "\n")
           ui.print(paste_label + editor.text())
           ui.quit()
         }
