@@ -1,20 +1,32 @@
 #!/usr/bin/env python3
 # Pastes the longest text allowed into a real terminal, and then a longer one, to check that neither
 # the terminal nor the line editor cuts a paste short.
-import fcntl, os, pty, select, struct, termios, time
+import contextlib, fcntl, os, pty, select, struct, termios, time
 
 LINE = b"KJFK 121251Z 27015KT 1 1/2SM +RA 18/17 A2970 RMK \r"
 assert len(LINE) * 20_000 == 1_000_000
 
-pid, terminal = pty.fork()
-if pid == 0:
-    fcntl.ioctl(0, termios.TIOCSWINSZ, struct.pack("HHHH", 24, 80, 0, 0))
-    os.execve(os.environ["PROGRAM"], ["metar"], {"TERM": "xterm", "PATH": ""})
-os.set_blocking(terminal, False)
+
+@contextlib.contextmanager
+def program_at(kind):
+    """Runs the program at this kind of terminal, for `press` to type at."""
+    global terminal
+    pid, terminal = pty.fork()
+    if pid == 0:
+        fcntl.ioctl(0, termios.TIOCSWINSZ, struct.pack("HHHH", 24, 80, 0, 0))
+        os.execve(os.environ["PROGRAM"], ["metar"], {"TERM": kind, "PATH": ""})
+    os.set_blocking(terminal, False)
+    try:
+        yield
+    finally:
+        os.kill(pid, 9)
+        os.waitpid(pid, 0)
+        os.close(terminal)
 
 
 def press(keys, *expected):
-    """Types the keys, and waits for each of the expected texts in turn."""
+    """Types the keys, and waits for each of the expected texts in turn. Returns what came just
+    before the last."""
     output, deadline = b"", time.monotonic() + 60
     for text in expected:
         while text not in output:
@@ -27,7 +39,8 @@ def press(keys, *expected):
                     keys = keys[os.write(terminal, keys[:4096]):]
                 except BlockingIOError:
                     pass
-        output = output.partition(text)[2]
+        before, _, output = output.partition(text)
+    return before
 
 
 def paste(text, expected):
@@ -35,10 +48,20 @@ def paste(text, expected):
     press(b"\x1b[200~" + text + b"\x1b[201~.\r", expected, b"metar>")
 
 
-try:
+with program_at("xterm"):
     press(b"", b"metar>")
     paste(LINE * 20_000, b"Read 20,000 reports, with 0 flagged groups.")
     paste(b"X" + LINE * 20_000, b"longer than 1,000,000 bytes")
-finally:
-    os.kill(pid, 9)
-    os.waitpid(pid, 0)
+
+
+def answer_to_plain_paste(text):
+    """Pastes at a terminal that has no line editor, and returns the program's answer."""
+    with program_at("dumb"):
+        press(b"", b"Type help")
+        press(b"paste\r", b"by itself")
+        return press(text + b".\rhelp\r", b"read the copied text again")
+
+
+# Linux keeps only the first 4,095 bytes of a line there.
+answer = answer_to_plain_paste(b"BR=" * 2000 + b"\r")
+assert b"so none of it was read" in answer, answer[-200:]
