@@ -65,3 +65,11 @@ def answer_to_plain_paste(text):
 # Linux keeps only the first 4,095 bytes of a line there.
 answer = answer_to_plain_paste(b"BR=" * 2000 + b"\r")
 assert b"so none of it was read" in answer, answer[-200:]
+
+# A line of any length, at any place, is read to its last byte or else refused with the whole paste.
+for size in [6, 1023, 1024, 4093, 4094, 4095, 4096, 4097, 8192, 100_000]:
+    line = b"KJFK".ljust(size - 1) + b"#\r"
+    for text in [line + LINE, LINE + line]:
+        answer = answer_to_plain_paste(text)
+        expected = b"Read 2 reports, with 1 flagged" if size < 4095 else b"so none of it was read"
+        assert expected in answer, f"a line of {size} bytes got {answer[-100:]}"
