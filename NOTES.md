@@ -61,6 +61,8 @@
 - The limit counts the line end before a paste's full stop. At a terminal, each line end counts as one
   byte. A byte that isn't UTF-8 is replaced by U+FFFD, and counts as three.
 - At a terminal, a `.` line in the middle of one paste is part of the text, and doesn't end it.
+- At a terminal with no line editor, as with `TERM=dumb`, a paste is refused if it has a line of 4,095
+  bytes or more, since Linux cuts lines there.
 - After `goto`, the current report is the station's last. `list`, `show all` and `flagged` don't
   change it.
 - The history of commands lasts for one run, and nothing is saved.

@@ -9,7 +9,11 @@ import ./batch
 
 pub type Keyboard { commands: prompt.Input, plain: io.Reader }
 
-pub type BlockTooLong {}
+// Why a block can't be handed over whole.
+pub type BlockError = too_long | line_cut_short
+
+// With no editor, a Linux terminal drops whatever a line has past this many bytes.
+pub const max_plain_line_bytes = 4095
 
 const line_end = ascii_set("\r\n")
 
@@ -31,10 +35,11 @@ pub fn Keyboard.read_command(edit self, complete: fn(Str) -> Completions) -> Tex
 }
 
 // Reads lines up to one that's just a full stop, or the end of the input. Returns none after
-// Ctrl-C. Fails if they come to more than `max_bytes`, but only once they've ended, so that the
-// rest of a long paste isn't taken for commands.
+// Ctrl-C. Fails if they come to more than `max_bytes`, or the terminal may have cut one short, but
+// only once they've ended, so that the rest of the paste isn't taken for commands.
 pub fn Keyboard.read_block(edit self, max_bytes: Int) -> Text? {
-  var block = "", is_too_long = false
+  var block = ""
+  var refusal: BlockError? = none
   loop {
     // At a terminal, one entry may be many lines that were pasted together.
     typed = at_terminal(screen => with screen_io.ScreenIo = screen { edit_pasted() })
@@ -44,14 +49,18 @@ pub fn Keyboard.read_block(edit self, max_bytes: Int) -> Text? {
       :eof => break
     }
 
+    if typed is none and Terminal.is_terminal(:input) and entry.size > max_plain_line_bytes {
+      refusal = :line_cut_short
+    }
+
     unended = entry.trim_end_chars(line_end)
     is_last = unended == "." or unended.ends_with("\n.")
     lines = if is_last { unended.trim_suffix(".") } else { entry[..] }
-    if block.size + lines.size > max_bytes { is_too_long = true } else { block.add(lines) }
+    if block.size + lines.size > max_bytes { refusal = :too_long } else { block.add(lines) }
     if is_last { break }
   }
 
-  if is_too_long { fail BlockTooLong {} }
+  if refusal is some(reason) { fail reason }
   block
 }
 

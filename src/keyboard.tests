@@ -9,7 +9,7 @@ const limit = 100
 fn echo() -> u8 {
   var input = Keyboard.new()
   {
-    block = input.read_block(limit) catch BlockTooLong(_) { "too long" }
+    block = input.read_block(limit) catch BlockError(_) { "too long" }
     next = input.read_command(ui.no_completions) else ""
     Console.print(echoed(block else "abandoned", next.trim()))
   } catch _ {

@@ -60,7 +60,15 @@ fn read_clipboard() -> Text {
 
 fn read_pasted(edit input: Keyboard) -> Text? {
   Console.print("Paste the reports, and then type a full stop on a line by itself.")
-  input.read_block(batch.max_bytes) catch keyboard.BlockTooLong(_) { fail session.too_long() }
+  input.read_block(batch.max_bytes) catch keyboard.BlockError(reason) {
+    fail match reason {
+      :too_long => session.too_long()
+      :line_cut_short => Refusal {
+        message: "This terminal cuts lines at {keyboard.max_plain_line_bytes.with_commas()} bytes, "
+          + "and the text has one that long, so none of it was read.",
+      }
+    }
+  }
 }
 
 // A pager that fails, or is ended by Ctrl-C, doesn't end the session.

@@ -1,6 +1,7 @@
 #!/usr/bin/env python3
 # Pastes the longest text allowed into a real terminal, and then a longer one, to check that neither
-# the terminal nor the line editor cuts a paste short.
+# the terminal nor the line editor cuts a paste short. Then does the same for long lines, at a
+# terminal with no editor.
 import contextlib, fcntl, os, pty, select, struct, termios, time
 
 LINE = b"KJFK 121251Z 27015KT 1 1/2SM +RA 18/17 A2970 RMK \r"
