@@ -10,9 +10,17 @@
   spoil a good one, against rule 3.
 - **What does "never changes how the group after it is read" compare with?** It's taken to mean that
   the other groups are read as if the rejected one weren't there. So after a corrupt `RMK`, the
-  remarks are read as ordinary groups, and most of them are flagged. It also means that no other
+  remarks are read as ordinary groups, and most of them are flagged. After a corrupt `TEMPO`, or an
+  unknown `INTER`, the forecast is shown as if it were observed. It also means that no other
   group moves to another report. The layout still counts: a line that holds only a rejected group is
-  a line like any other. And in `1 # 1/2SM` the number isn't joined to the fraction, by rule 2.
+  a line like any other, so if it isn't indented, the indented lines below it continue it. And in
+  `1 # 1/2SM` the number isn't joined to the fraction, by rule 2, so that's read as half a mile.
+- **Should an indented line that looks like a heading always start a report?** It does, even in the
+  remarks, so a wrap just before `WIND 2600FT 21020KT`, `NEXT 121400Z` or `121400Z` makes a false one.
+  Otherwise, a real report with a damaged heading could vanish into the remarks above it.
+- **Is a group corrupt if it's possible, but no station would write it?** These are explained as they
+  stand: `0 1/2SM`, `05SM`, `P1/4SM`, `270P10KT`, `27000KT`, `270V270` and `BLSNRA`. Flagging them
+  would catch more damage, but needs each country's rules.
 - **What counts as a space?** Tabs, no-break spaces and the line breaks of a wrapped report do too.
   The spaces around a report, and an `=` that ends it, aren't part of its text.
 
@@ -30,7 +38,7 @@
 ## Other rules
 - A report ends at `=` or with its line. A line that's indented further than the report's first
   continues it, unless it has a heading of its own. A wrapped line that isn't indented is a report
-  with no station.
+  of its own.
 - A line ends at LF, CR, CR LF, CR CR LF, a vertical tab, a form feed, U+0085, U+2028 or U+2029.
 - To find an indented line's heading, four-character codes, corrections, `METAR`, `SPECI` and rejected
   groups are passed over. The line is a new report if the next group is a time, or is `AUTO`, `NIL`

@@ -57,7 +57,8 @@ After its opening messages, that prints:
   leaves out one between a whole number and a fraction, as in `1 # 1/2SM`, which would then be joined.
 - Take one out of an indented line, and the line is divided just as it was between the report above
   and a new one, wherever the rejected group ended up. That's proved of one line's groups. That
-  nothing else but indents, line ends and `=` decides where a report starts is only tested.
+  nothing else but indents, line ends and `=` decides where a report starts is only tested. So is
+  whether the place is the right one.
 
 **Accepted groups**
 - Outside the remarks, no group is accepted unless it has the form of its kind and is within the limits
@@ -84,10 +85,12 @@ No index, slice or sum in this program's own code goes out of range.
 
   The expected answers come from NOTES.md and from knowledge of the code forms. No other decoder was
   compared. The reason that's given for a malformed group is checked only by examples.
-- Where one report ends and the next begins, against a plain model, on generated layouts. Each
-  rejected group is also taken out of those, and out of every indented line of up to four sample
-  groups, to see that no other group moves or changes.
+- Where one report ends and the next begins, against a plain model, on generated layouts and every
+  indented line of up to four sample groups. Each rejected group is also taken out of those, to see
+  that no other group moves or changes. Five whole reports are read the same wherever they're wrapped
+  after the heading, with each kind of line end.
 - That the clipboard and `paste` hand over the whole text or refuse it, at the limit and just past it.
+  Generated text is compared byte for byte, from a pipe and from a terminal.
 - The commands and the views, including that a page loses no word of a report or its explanation, and
   that `flagged` shows every flagged group and no others.
 - That copied control codes never reach the terminal, with each code at each place in a sample report.
