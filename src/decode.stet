@@ -114,7 +114,10 @@ pub proof fn no_group_is_of_two_kinds(text: Str, one: Kind, other: Kind) {
   require is_sound(one, text), is_sound(other, text)
   require one is not :station | :remark, other is not :station | :remark
 
-  claim one == other by { cases one }
+  claim one == other by {
+    cases one
+    cases other
+  }
 }
 
 spec fn is_sound(kind: Kind, text: [u8]) -> Bool {
