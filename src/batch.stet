@@ -51,6 +51,7 @@ pub fn with_plain_line_ends(text: Str) -> Text {
     // Each of the three replacements keeps the words.
     words.of_line_feeds(text, "\r\r\n")
     words.of_line_feeds(text.bytes.replace("\r\r\n", "\n"), "\r\n")
+
     // The prover can find the last by itself, but a reader expects it.
     words.of_line_feeds(text.bytes.replace("\r\r\n", "\n").replace("\r\n", "\n"), "\r")
   }

@@ -115,6 +115,9 @@ pub proof fn no_group_is_of_two_kinds(text: Str, one: Kind, other: Kind) {
   require one is not :station | :remark, other is not :station | :remark
 
   claim one == other by {
+    if weather.is_sound(text) { weather.second_byte_is_a_letter(text) }
+    if runway.is_sound(text) { runway.starts_with_runway(text) }
+    if visibility.is_sound(text) { visibility.starts_with_number(text) }
     cases one
     cases other
   }

@@ -101,6 +101,12 @@ pub spec fn is_sound(text: [u8]) -> Bool {
     and is_range(range)
 }
 
+// A runway range is told from other groups by how it starts.
+pub proof fn starts_with_runway(text: [u8]) {
+  require is_sound(text)
+  claim text.size >= 4 and text[0] == 'R' and '0' <= text[1] <= '9'
+}
+
 spec fn is_range(field: [u8]) -> Bool {
   if field is "////" | "////FT" { return true }
 

@@ -149,6 +149,13 @@ pub spec fn is_sound(text: [u8]) -> Bool {
   }
 }
 
+// A visibility is told from most other groups by its digit, which only M or P can come before.
+pub proof fn starts_with_number(text: [u8]) {
+  require is_sound(text)
+  claim text is "////" | "////SM"
+    or (text.size >= 3 and '0' <= text[if text[0] is 'M' | 'P' { 1 } else { 0 }] <= '9')
+}
+
 spec fn is_miles(field: [u8]) -> Bool {
   if field.cut(' ') is (whole, some(fraction)) {
     digits.is_field(whole.size, whole) and digits.value(whole) < 15 and is_fraction(fraction)

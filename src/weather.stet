@@ -164,6 +164,12 @@ pub spec fn is_sound(text: [u8]) -> Bool {
     or any weather: Weather { spelling(weather) == text and goes_together(weather) }
 }
 
+// Weather is told from most other groups by its second byte.
+pub proof fn second_byte_is_a_letter(text: [u8]) {
+  require is_sound(text)
+  claim text == "//" or (text.size >= 2 and 'A' <= text[1] <= 'Z')
+}
+
 spec fn spelling(weather: Weather) -> [u8] {
   (weather.qualifier?.code else "").bytes
     + (weather.descriptor?.code else "").bytes
