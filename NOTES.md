@@ -1,28 +1,11 @@
 # Notes
 
 ## Open questions about the spec
-- **What is the limit on copied text?** The spec only says "a set limit". It's 1,000,000 bytes, which
-  is over 10,000 reports.
-- **Which reports?** The spec names none. They're taken to be METAR and SPECI observations, and not
-  TAF forecasts.
-- **Is every whole number joined to a fraction after it?** Only one of one or two digits is. In
-  `27010 1/2SM` the number is a wind that lost its unit, and joining it would let a corrupt group
-  spoil a good one, against rule 3.
-- **What does "never changes how the group after it is read" compare with?** It's taken to mean that
-  the other groups are read as if the rejected one weren't there. So after a corrupt `RMK`, the
-  remarks are read as ordinary groups, and most of them are flagged. After a corrupt `TEMPO`, or an
-  unknown `INTER`, the forecast is shown as if it were observed. It also means that no other
-  group moves to another report. The layout still counts: a line that holds only a rejected group is
-  a line like any other, so if it isn't indented, the indented lines below it continue it. And in
-  `1 # 1/2SM` the number isn't joined to the fraction, by rule 2, so that's read as half a mile.
-- **Should an indented line that looks like a heading always start a report?** It does, even in the
-  remarks, so a wrap just before `WIND 2600FT 21020KT`, `NEXT 121400Z` or `121400Z` makes a false one.
-  Otherwise, a real report with a damaged heading could vanish into the remarks above it.
-- **Is a group corrupt if it's possible, but no station would write it?** These are explained as they
-  stand: `0 1/2SM`, `05SM`, `P1/4SM`, `270P10KT`, `27000KT`, `270V270` and `BLSNRA`. Flagging them
-  would catch more damage, but needs each country's rules.
-- **What counts as a space?** Tabs, no-break spaces and the line breaks of a wrapped report do too.
-  The spaces around a report, and an `=` that ends it, aren't part of its text.
+- **Should a flagged group after the observation put a report in doubt, if it may be a damaged
+  visibility or cloud group?** It doesn't, so `10SM FEW030 18/12 A2992 OVC0O9` is VFR, with one flag.
+  A flagged group has no kind, and the ticket has `WS R34L` leave a report VFR there.
+- **What's the visibility if several are measured, and each has a compass direction?** It's the lowest
+  of them.
 
 ## Rules that must always hold
 1. Nothing in my report is lost or changed: its groups, joined back together, are its text with each
@@ -34,8 +17,24 @@
 5. A group that's corrupt, or could mean two things, is marked and explained, and never guessed at.
    When I ask for the flagged groups I see all of them, and no others.
 6. Whatever I copied, it can't send control codes to my terminal.
+7. `below` never leaves out a report that's under my minimums or in doubt, and a report in doubt is
+   never called VFR.
+8. A report's trend and remarks never change its ceiling, visibility or category.
+9. Working out a category changes nothing about how a group is read, and doubt flags no group.
 
 ## Other rules
+### Reading reports
+- The reports are METAR and SPECI observations, and not TAF forecasts.
+- The limit on copied text is 1,000,000 bytes.
+- Tabs, no-break spaces and the line breaks of a wrapped report count as spaces. The spaces around a
+  report, and an `=` that ends it, aren't part of its text.
+- Only a whole number of one or two digits is joined to a fraction. In `27010 1/2SM` the number is a
+  wind that lost its unit, and in `1 # 1/2SM` the fraction is read as half a mile.
+- The other groups are read as if a rejected one weren't there, and none moves to another report. So
+  after a corrupt `RMK`, the remarks are read as ordinary groups, and after a corrupt `TEMPO` or an
+  unknown `INTER`, the forecast is shown as if it were observed.
+- A line that holds only a rejected group is a line like any other, so if it isn't indented, the
+  indented lines below it continue it.
 - A report ends at `=` or with its line. A line that's indented further than the report's first
   continues it, unless it has a heading of its own. A wrapped line that isn't indented is a report
   of its own.
@@ -44,6 +43,8 @@
   groups are passed over. The line is a new report if the next group is a time, or is `AUTO`, `NIL`
   or a wind and a station was passed. Otherwise a new report starts at a `METAR` or `SPECI` that was
   passed, and the groups before that stay with the report above.
+- An indented line that looks like a heading starts a report even in the remarks, as it does after a
+  wrap just before `WIND 2600FT 21020KT`, `NEXT 121400Z` or `121400Z`.
 - The station is the first four-character code in a report, if no accepted group but `METAR`, `SPECI`
   or a correction comes before it. One that's also valid weather or visibility, such as `TSRA` or
   `P6SM`, is ambiguous.
@@ -60,10 +61,39 @@
 - So are a day that isn't from 1 to 31, a time past 23:59 other than `TL2400`, a runway that isn't
   from 01 to 36, a distance of less than 0 such as `M0SM`, and a runway range that varies from a
   higher distance to a lower. There `M2000` is just below `2000`, and `P2000` is just above.
+- A group that's possible, but that no station would write, is explained as it stands: `0 1/2SM`,
+  `05SM`, `P1/4SM`, `270P10KT`, `27000KT`, `270V270` and `BLSNRA`.
 - A visibility over 15 miles can't have a fraction, and a fraction can't be padded, as in `01/2SM`.
 - A wind may vary from or to `000`. A gust of `P99`, which is more than 99, is above a wind of `99` or
   `P99`.
 - `M00` is just below 0 °C, so `M00/00` has a dew point above its temperature.
+
+### Flight categories
+- The observation is a report's groups before its first accepted temperature, pressure, trend or `RMK`.
+  Only its accepted groups give the ceiling and the visibility.
+- The ceiling is the lowest measured `BKN`, `OVC` or `VV`. There may be none.
+- The visibility is the lowest measured one, the first in a tie. One with a compass direction counts
+  only if none without is measured. `NDV` isn't a direction.
+- A mile counts as 1,600 meters, and `9999` and `CAVOK` as 10,000 meters. `M` is just under its number,
+  and `P` just over. So `9999`, `CAVOK` and `P6SM` are all under a minimum of `7SM`.
+- The category is the first that fits: LIFR under 500 feet or 1 mile, IFR under 1,000 feet or 3 miles,
+  MVFR at up to 3,000 feet or 5 miles, and otherwise VFR.
+- A report is in doubt if its observation:
+  - has a flagged group
+  - lacks a visibility group or a cloud group (`CAVOK` is both, and `CLR` and its like are cloud groups)
+  - has a visibility that's unmeasured or has `M`
+  - has a cloud group, other than `FEW` or `SCT`, whose cover or height is unmeasured
+  - isn't ended by a temperature or pressure
+  - is followed by an accepted visibility or cloud group, before any trend or `RMK`
+- In doubt, VFR is shown as `unknown`, MVFR as `MVFR or worse` and IFR as `IFR or worse`. LIFR stays.
+- An explanation gives one reason for doubt. It names the first group at fault, and only if there's
+  none does it say what's missing.
+- `below` lists the reports whose ceiling or visibility is under the minimums, and then the others that
+  are in doubt. Equal isn't under. Each has the line that it has in `list`.
+- Its FEET is a whole number from 0 to 5000. Its VISIBILITY is one group that a report would accept, in
+  capitals or not, and isn't `CAVOK`, unmeasured, or marked with `M`, `P`, a direction or `NDV`.
+
+### Commands
 - The clipboard is read at the start and on `read`, and at no other time. If it's empty, unreadable or
   too long, the earlier reports stay.
 - The limit counts the line end before a paste's full stop. At a terminal, each line end counts as one
@@ -71,7 +101,7 @@
 - At a terminal, a `.` line in the middle of one paste is part of the text, and doesn't end it.
 - At a terminal with no line editor, as with `TERM=dumb`, a paste is refused if it has a line of 4,095
   bytes or more, since Linux cuts lines there.
-- After `goto`, the current report is the station's last. `list`, `show all` and `flagged` don't
-  change it.
+- After `goto`, the current report is the station's last. `list`, `below`, `show all` and `flagged`
+  don't change it.
 - The history of commands lasts for one run, and nothing is saved.
 - A refused command is reported on standard error, and doesn't change the exit code.
