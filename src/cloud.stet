@@ -57,6 +57,19 @@ table whole_sky(text: Str) -> Str? {
   else                    => none
 }
 
+// Returns the height in feet of an accepted BKN, OVC or VV group, if it was measured.
+pub fn ceiling(text: Str) -> Int? { 100 * (try digits.exactly(3, try ceiling_field(text))) }
+
+// Whether an accepted cloud group could be a ceiling, but lacks the cover or the height to tell.
+pub fn may_hide_ceiling(text: Str) -> Bool {
+  text.starts_with("///") or ceiling_field(text) == "///"
+}
+
+fn ceiling_field(text: Str) -> Str? {
+  rest = try (text.strip_prefix("BKN") else text.strip_prefix("OVC") else text.strip_prefix("VV"))
+  rest.slice(0, 3)
+}
+
 // A word for the whole sky, a vertical visibility, or a cover with its height and perhaps its type.
 pub spec fn is_sound(text: [u8]) -> Bool {
   text is "SKC" | "CLR" | "NSC" | "NCD"

@@ -78,3 +78,29 @@ test "the words for the whole sky" {
   expect explained("NSC") == "Clouds: no significant clouds"
   expect explained("NCD") == "Clouds: no clouds detected"
 }
+
+test "only a measured BKN, OVC or VV is a ceiling" {
+  suffix = each("", "CB", "TCU", "///")
+  for hundreds in 0..1000 {
+    field = hundreds.zero_pad(3)
+    for text in ["BKN{field}{suffix}", "OVC{field}{suffix}", "VV{field}"] {
+      expect ceiling(text) == 100 * hundreds and not may_hide_ceiling(text)
+    }
+
+    for text in ["FEW{field}{suffix}", "SCT{field}{suffix}"] {
+      expect ceiling(text) is none and not may_hide_ceiling(text)
+    }
+
+    expect ceiling("///{field}{suffix}") is none and may_hide_ceiling("///{field}{suffix}")
+  }
+}
+
+test "an unmeasured layer may hide a ceiling, unless it's FEW or SCT" {
+  for text in "BKN/// OVC////// BKN///CB VV/// ////// ///////// //////TCU".words() {
+    expect ceiling(text) is none and may_hide_ceiling(text)
+  }
+
+  for text in "FEW/// SCT////// SCT///CB SKC CLR NSC NCD".words() {
+    expect ceiling(text) is none and not may_hide_ceiling(text)
+  }
+}

@@ -135,6 +135,61 @@ table direction_clause(suffix: Str) -> Str? {
   else  => none
 }
 
+// For comparing visibilities, a mile is rounded to a whole number of meters in each sixteenth.
+pub const meters_per_mile = 1600
+
+// M is just under its number, and P just over.
+pub table Bound | tenths: Int {
+  under         | -1
+  exact         | 0
+  over          | 1
+}
+
+pub data Distance { meters: u32, bound: Bound = :exact, has_direction: Bool = false }
+
+// Counts in tenths of a meter, so as to put M1SM, 1SM and P1SM in order.
+pub fn Distance.tenths(self) -> Int { 10 * Int(@meters) + @bound.tenths }
+
+// Returns what an accepted visibility group measured, or none if it measured nothing.
+pub fn measure(text: Str) -> Distance? {
+  if text.strip_suffix("SM") is some(field) {
+    bound: Bound = match field.get(0) {
+      some('M') => :under
+      some('P') => :over
+      else => :exact
+    }
+
+    miles = if bound == :exact { field } else { field[1..] }
+    return Distance { meters: try miles_in_meters(miles), bound }
+  }
+
+  if text == "CAVOK" { return Distance { meters: 10_000 } }
+  meters = try digits.exactly(4, try text.slice(0, 4))
+  Distance {
+    meters: if meters == 9999 { 10_000 } else { u32(meters) },
+    has_direction: text[4..] is not "" | "NDV",
+  }
+}
+
+fn miles_in_meters(field: Str) -> u32? {
+  if field.cut(' ') is (whole, some(fraction)) {
+    return (try whole_in_meters(whole)) + (try fraction_in_meters(fraction))
+  }
+
+  whole_in_meters(field) else fraction_in_meters(field)
+}
+
+fn whole_in_meters(field: Str) -> u32? {
+  miles = try u16.of(try field.parse_digits(10))
+  u32(miles) * meters_per_mile
+}
+
+fn fraction_in_meters(field: Str) -> u32? {
+  fraction = try parse_fraction(field)
+  if not fraction.is_reportable() { return none }
+  u32(fraction.top * meters_per_mile / fraction.bottom)
+}
+
 pub spec fn is_sound(text: [u8]) -> Bool {
   if text is "////" | "////SM" { return true }
   if text.ends_with("SM") {

@@ -66,14 +66,14 @@ fn numerals(max_width: Int) -> List<(Text, Int)> {
   all
 }
 
-table Bound | code: Str | words: Str {
-  exact     | ""        | ""
-  under     | "M"       | "less than "
-  over      | "P"       | "more than "
+table Prefix | code: Str | words: Str {
+  exact      | ""        | ""
+  under      | "M"       | "less than "
+  over       | "P"       | "more than "
 }
 
 test "every whole number of miles" {
-  bound = each(Bound.all)
+  bound = each(Prefix.all)
   for (numeral, miles) in numerals(4) {
     is_used = numeral.size <= 3
       and (miles <= 15 or numeral.ends_with("0") or numeral.ends_with("5"))
@@ -85,7 +85,7 @@ test "every whole number of miles" {
 }
 
 test "every fraction of up to three digits over two" {
-  bound = each(Bound.all)
+  bound = each(Prefix.all)
   for (top, _) in numerals(3) {
     for (bottom, _) in numerals(2) {
       fraction = "{top}/{bottom}"
@@ -184,4 +184,42 @@ test "the reason for every rejected visibility gives its numbers" {
       expect explained(meters.zero_pad(4)).contains("off its step of {step},")
     }
   }
+}
+
+test "every visibility in miles is measured, at 1,600 meters to the mile" {
+  (prefix, bound) = each(("", Bound.exact), ("M", Bound.under), ("P", Bound.over))
+  for (numeral, miles) in numerals(3) {
+    expect measure("{prefix}{numeral}SM") == Distance { meters: u32(1600 * miles), bound }
+  }
+
+  for sixteenths in 1..16 {
+    factor = sixteenths.gcd(16)
+    fraction = "{sixteenths / factor}/{16 / factor}SM"
+    expect measure("{prefix}{fraction}") == Distance { meters: u32(100 * sixteenths), bound }
+    for (numeral, miles) in numerals(2) {
+      expect measure("{numeral} {fraction}")
+        == Distance { meters: u32(1600 * miles + 100 * sixteenths) }
+    }
+  }
+}
+
+test "every visibility in meters is measured, and NDV isn't a direction" {
+  suffix = each("", "NDV", "N", "NE", "E", "SE", "S", "SW", "W", "NW")
+  has_direction = suffix.size is 1 | 2
+  for meters in 0..=9000 by 50 {
+    expect measure("{meters.zero_pad(4)}{suffix}")
+      == Distance { meters: u32(meters), has_direction }
+  }
+
+  expect measure("9999{suffix}") == Distance { meters: 10_000, has_direction }
+}
+
+test "CAVOK is 10,000 meters, and slashes measure nothing" {
+  expect measure("CAVOK") == Distance { meters: 10_000 }
+  expect measure(each("////", "////SM")) is none
+}
+
+test "M is just under its number, and P just over" {
+  rising = ["1500", "M1SM", "1SM", "P1SM", "1700"].filter_map(text => measure(text)?.tenths())
+  expect rising == [15_000, 15_999, 16_000, 16_001, 17_000]
 }
