@@ -25,8 +25,10 @@ test "the clipboard is read at the start, and again when asked" {
     copy_text("EGLL 9999")
     expect run_command("", input: "list\n\nread\nlist\nquit\nlist\n") == CommandResult {
       stdout: "Read 2 reports, with 1 flagged group.\n{hint}"
-        + "1  KJFK  121251Z\n2  KLAX  no time  1 flagged\n"
-        + "Read 1 report, with 0 flagged groups.\n1  EGLL  no time\n",
+        + "1  KJFK  121251Z  IFR or worse   -          1 1/2SM\n"
+        + "2  KLAX  no time  unknown        -          -           1 flagged\n"
+        + "Read 1 report, with 0 flagged groups.\n"
+        + "1  EGLL  no time  unknown        -          9999\n",
     }
   })
 }
@@ -36,7 +38,8 @@ test "copied text over the limit is refused, and the earlier reports stay" {
     copy_text("KJFK 10SM")
     copy_text("EGLL".pad_end(1_000_001))
     expect run_command("", input: "read\nlist\n") == CommandResult {
-      stdout: "Read 1 report, with 0 flagged groups.\n{hint}1  KJFK  no time\n",
+      stdout: "Read 1 report, with 0 flagged groups.\n{hint}"
+        + "1  KJFK  no time  unknown        -          10SM\n",
       stderr: "The copied text is longer than 1,000,000 bytes, so none of it was read.\n",
     }
   })
@@ -47,7 +50,8 @@ test "an empty clipboard leaves the earlier reports" {
     copy_text("KJFK 10SM")
     copy_text("")
     expect run_command("", input: "read\nlist\n") == CommandResult {
-      stdout: "Read 1 report, with 0 flagged groups.\n{hint}1  KJFK  no time\n",
+      stdout: "Read 1 report, with 0 flagged groups.\n{hint}"
+        + "1  KJFK  no time  unknown        -          10SM\n",
       stderr: "There's no text on the clipboard.\n",
     }
   })
@@ -113,7 +117,10 @@ test "a pager that fails doesn't end the session" {
 test "reports can be pasted in, up to a full stop or the end of the input" {
   with_desktop(() => {
     output = run_command("", input: "paste\nKJFK 1\n  1/2SM\n.\nlist\npaste\nEGLL\nEGKK").stdout
-    expect output.contains("Read 1 report, with 0 flagged groups.\n1  KJFK  no time\n")
+    expect output.contains(
+      "Read 1 report, with 0 flagged groups.\n"
+        + "1  KJFK  no time  IFR or worse   -          1 1/2SM\n"
+    )
     expect output.ends_with("Read 2 reports, with 0 flagged groups.\n")
   })
 }
@@ -138,8 +145,10 @@ test "a paste over the limit is refused whole, and none of it is taken for a com
     result = run_command("", input: "paste\n{longest}quit\n.\nlist\npaste\n{longest}.\nlist\n")
     expect result.stderr
       == "The copied text is longer than 1,000,000 bytes, so none of it was read.\n"
-    expect result.stdout.lines().filter(line => line.starts_with("1 "))
-      == ["1  KJFK  no time", "1  EGLL  no time"]
+    expect result.stdout.lines().filter(line => line.starts_with("1 ")) == [
+      "1  KJFK  no time  unknown        -          -",
+      "1  EGLL  no time  unknown        -          -",
+    ]
   })
 }
 

@@ -2,6 +2,7 @@
 import printf
 import unicode
 import unicode/wrapping
+import ./conditions { Conditions, Doubt }
 import ./group { Group }
 import ./report { Report }
 
@@ -10,12 +11,17 @@ const group_width = 14
 const label_width = 12
 const explanation_width = 50
 
+// These fit "MVFR or worse", "99,900 ft" and "14 15/16SM".
+const category_width = 13
+const ceiling_width = 9
+const visibility_width = 10
+
 // Explains each group of the report at this index.
 pub fn explanation(reports: [Report], index: Size) -> Text {
   require index < reports.size
 
   groups = reports[index].groups
-  var page = title(reports, index) + "\n"
+  var page = title(reports, index) + summary(Conditions.of(reports[index])) + "\n"
   for group in groups {
     if group.kind() != :remark { page.add(group_rows(group)) }
   }
@@ -40,17 +46,28 @@ pub fn flagged(reports: [Report]) -> Text {
 
 // Gives each report a line.
 pub fn listing(reports: [Report]) -> Text {
-  width = "{reports.size}".size
   var page = ""
-  for index, report in reports {
-    number = "{index + 1}".pad_start(width)
-    time = report.text_of(:time) else "no time"
-    flags = report.flagged_groups().size
-    note = if flags == 0 { "" } else { "  {flags} flagged" }
-    page.add("{number}  {(report.station() else "????")}  {time}{note}\n")
-  }
-
+  for index in 0..reports.size { page.add(list_line(reports, index)) }
   page
+}
+
+fn list_line(reports: [Report], index: Size) -> Text {
+  require index < reports.size
+
+  report = reports[index]
+  found = Conditions.of(report)
+  ceiling = found.ceiling.map(feet => "{feet.with_commas()} ft") else "-"
+  flags = report.flagged_groups().size
+  columns: List<Text> = [
+    "{index + 1}".pad_start("{reports.size}".size),
+    report.station() else "????",
+    report.text_of(:time) else "no time",
+    found.category().pad_end(category_width),
+    ceiling.pad_end(ceiling_width),
+    printable(found.visibility?.text else "-").pad_end(visibility_width),
+    if flags == 0 { "" } else { "{flags} flagged" },
+  ]
+  "{columns.join("  ").trim_end()}\n"
 }
 
 fn title(reports: [Report], index: Size) -> Text {
@@ -59,6 +76,28 @@ fn title(reports: [Report], index: Size) -> Text {
   report = reports[index]
   station = report.station() else "no station"
   "Report {index + 1} of {reports.size}: {station}\n{printable(report.text())}\n"
+}
+
+fn summary(found: Conditions) -> Text {
+  ceiling = found.ceiling.map(feet => "ceiling {feet.with_commas()} feet") else "no ceiling found"
+  visibility = found.visibility.map(seen => "visibility {seen.text}") else "no visibility found"
+  var lines = "{found.category()}: {ceiling}, {printable(visibility)}\n"
+  if found.doubt is some(doubt) { lines.add("In doubt: {printable(reason_for(doubt))}\n") }
+  lines
+}
+
+fn reason_for(doubt: Doubt) -> Text {
+  match doubt {
+    :flagged(group) => "{group} is flagged, and may hide worse weather"
+    :unmeasured_visibility(group) => "{group} is a visibility that wasn't measured"
+    :open_ended_visibility(group) => "{group} doesn't say how low the visibility is"
+    :unmeasured_cloud(group) => "{group} may be a ceiling, but wasn't fully measured"
+    :after_observation(group) =>
+      "{group} comes after the temperature or pressure, and isn't counted"
+    :no_visibility_group => "the observation has no visibility group"
+    :no_cloud_group => "the observation has no cloud group"
+    :cut_short => "no temperature or pressure ends the observation, so it may be cut short"
+  }
 }
 
 fn group_rows(group: Group) -> Text {

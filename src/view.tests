@@ -9,6 +9,8 @@ test "a report is explained group by group" {
   expect explanation(batch.parse(sample), 0) == """
     Report 1 of 2: KJFK
     KJFK 121251Z 27015G25KT 1 1/2SM RMK AO2 SLP132
+    IFR or worse: no ceiling found, visibility 1 1/2SM
+    In doubt: the observation has no cloud group
 
       KJFK           Station      the ICAO code of the reporting station
       121251Z        Time         day 12 of the month, at 12:51 UTC
@@ -20,10 +22,9 @@ test "a report is explained group by group" {
     """
 }
 
-const second_flags = """
-  Report 2 of 2: no station
-  K#AX 11/2SM R04R/2000V4000FT
+const second_title = "Report 2 of 2: no station\nK#AX 11/2SM R04R/2000V4000FT\n"
 
+const second_flags = """
   ! K#AX           UNKNOWN      doesn't have the form of any group that this
                                 program reads
   ! 11/2SM         AMBIGUOUS    could be 1 1/2 miles with the space lost, or the
@@ -33,18 +34,63 @@ const second_flags = """
 
 test "a rejected group is marked and explained, and the next is still read" {
   expect explanation(batch.parse(sample), 1)
-    == second_flags
+    == second_title
+      + "unknown: no ceiling found, no visibility found\n"
+      + "In doubt: K#AX is flagged, and may hide worse weather\n\n"
+      + second_flags
       + "  R04R/2000V4000FT\n"
       + "                 Runway range on runway 04 right, varying from 2,000 to 4,000\n"
       + "                              feet\n"
 }
 
 test "the flagged view has only the flagged groups" {
-  expect flagged(batch.parse(sample)) == second_flags
+  expect flagged(batch.parse(sample)) == "{second_title}\n{second_flags}"
 }
 
-test "the list" {
-  expect listing(batch.parse(sample)) == "1  KJFK  121251Z\n2  ????  no time  2 flagged\n"
+test "the list's columns line up, even with the widest value in each" {
+  more = """
+    EGLL 121250Z CAVOK 18/12
+    KBOS 121254Z 14 15/16SM BKN999 18/12 #
+    KPHL 121254Z 11/2SM OVC012 18/12
+    KBUF 121254Z M1/4SM VV000 18/12
+    """
+  expect listing(batch.parse("{sample}\n{more}")) == """
+    1  KJFK  121251Z  IFR or worse   -          1 1/2SM
+    2  ????  no time  unknown        -          -           2 flagged
+    3  EGLL  121250Z  VFR            -          CAVOK
+    4  KBOS  121254Z  VFR            99,900 ft  14 15/16SM  1 flagged
+    5  KPHL  121254Z  MVFR or worse  1,200 ft   -           1 flagged
+    6  KBUF  121254Z  LIFR           0 ft       M1/4SM
+
+    """
+}
+
+// The lines under the report's text, in the explanation of one with these groups after its wind.
+fn lines_under(groups: Str) -> Text {
+  page = explanation(batch.parse("KJFK 071251Z 27010KT {groups}"), 0)
+  page.cut_text("\n\n").0.lines()[2..].join("\n")
+}
+
+test "an explanation gives the category, the ceiling and the visibility" {
+  expect lines_under("1 1/2SM BKN008 18/12") == "IFR: ceiling 800 feet, visibility 1 1/2SM"
+  expect lines_under("CAVOK Q1013") == "VFR: no ceiling found, visibility CAVOK"
+  expect lines_under("11/2SM BR OVC020 18/12 A2992") == """
+    MVFR or worse: ceiling 2,000 feet, no visibility found
+    In doubt: 11/2SM is flagged, and may hide worse weather
+    """
+}
+
+test "an explanation gives each reason for doubt" {
+  (groups, reason) = each(
+    ("//// CLR 18/12", "//// is a visibility that wasn't measured"),
+    ("M1/4SM VV001 18/12", "M1/4SM doesn't say how low the visibility is"),
+    ("10SM ///015 18/12", "///015 may be a ceiling, but wasn't fully measured"),
+    ("CAVOK 18/12 BKN008", "BKN008 comes after the temperature or pressure, and isn't counted"),
+    ("CLR 18/12", "the observation has no visibility group"),
+    ("10SM 18/12", "the observation has no cloud group"),
+    ("10SM CLR", "no temperature or pressure ends the observation, so it may be cut short"),
+  )
+  expect lines_under(groups).cut('\n').1 == "In doubt: {reason}"
 }
 
 table Piece  | text: Str | is_bad: Bool {
@@ -71,9 +117,10 @@ fn row_words(group: Group) -> Text {
   }
 }
 
-fn expected_words(reports: [Report], index: Size, groups: [Group]) -> Text {
+fn expected_words(reports: [Report], index: Size, under: Str, groups: [Group]) -> Text {
   report = reports[index]
   "Report {index + 1} of {reports.size}: {report.station() else "no station"} {report.text()} "
+    + under.replace("\n", " ")
     + groups.map(group => row_words(group)).join(" ")
 }
 
@@ -95,10 +142,10 @@ test "the views lose no word of a report or of its explanations" (words: List<Wo
   var flags = List<Text>()
   for index, report in reports {
     expect explanation(reports, index).words().list().join(" ")
-      == expected_words(reports, index, report.groups)
+      == expected_words(reports, index, summary(Conditions.of(report)), report.groups)
 
     rejected = report.groups.filter(group => group.reading is :rejected(_))
-    if not rejected.is_empty() { flags.push(expected_words(reports, index, rejected)) }
+    if not rejected.is_empty() { flags.push(expected_words(reports, index, "", rejected)) }
   }
 
   expect flagged(reports).words().list().join(" ") == flags.join(" ")
