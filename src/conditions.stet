@@ -55,7 +55,7 @@ pub fn Conditions.category(self) -> Str {
   if @doubt is none { category.label } else { category.label_in_doubt }
 }
 
-fn Conditions.is_below(self, feet: Int, meters: u32) -> Bool {
+pub fn Conditions.is_below(self, feet: Int, meters: u32) -> Bool {
   (@ceiling is some(ceiling) and ceiling < feet)
     or (@visibility is some(seen) and seen.distance.tenths() < Distance { meters }.tenths())
 }
