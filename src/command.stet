@@ -1,17 +1,19 @@
 // The commands that the user types.
 import extra/term_ui { Completions }
+import ./minimums { Minimums }
 
-pub table Verb | operand: Str | purpose: Str {
-  read         | ""           | "read the copied text again"
-  paste        | ""           | "paste the reports here, instead of using the clipboard"
-  list         | ""           | "list the reports"
-  show         | "[N|all]"    | "explain the current report, report N or all of them"
-  next         | ""           | "explain the next report"
-  previous     | ""           | "explain the report before"
-  goto         | "STATION"    | "explain a station's reports"
-  flagged      | ""           | "show only the flagged groups"
-  help         | ""           | "show these commands"
-  quit         | ""           | "leave"
+pub table Verb | operand: Str      | purpose: Str {
+  read         | ""                | "read the copied text again"
+  paste        | ""                | "paste the reports here, instead of using the clipboard"
+  list         | ""                | "list the reports"
+  show         | "[N|all]"         | "explain the current report, report N or all of them"
+  next         | ""                | "explain the next report"
+  previous     | ""                | "explain the report before"
+  goto         | "STATION"         | "explain a station's reports"
+  flagged      | ""                | "show only the flagged groups"
+  below        | "FEET VISIBILITY" | "list the reports that may be below these minimums"
+  help         | ""                | "show these commands"
+  quit         | ""                | "leave"
 }
 
 // What to look at, among the reports that have been read.
@@ -24,6 +26,7 @@ pub type Request =
   | station(Text)
   | every_report
   | flagged
+  | below(Minimums)
 
 pub type Command = read | paste | look(Request) | help | quit
 
@@ -49,6 +52,8 @@ pub fn parse(line: Str) -> Command? {
     (:previous, []) => :look(:previous)
     (:goto, [station]) => :look(:station(station.upper_ascii()))
     (:flagged, []) => :look(:flagged)
+    (:below, [feet, ..]) =>
+      :look(:below(Minimums.parse(feet, words[2..].join(" ")) else fail misuse(verb)))
     (:help, []) => :help
     (:quit, []) => :quit
     else => fail misuse(verb)
@@ -72,10 +77,15 @@ pub fn complete(typed: Str, stations: [Text]) -> Completions {
 }
 
 pub fn help() -> Text {
-  Verb.all.map(verb => "  {verb.usage().pad_end(14)}{verb.purpose}").join("\n")
+  Verb.all.map(verb => "  {verb.usage().pad_end(23)}{verb.purpose}").join("\n")
 }
 
-fn misuse(verb: Verb) -> Refusal { Refusal { message: "Usage: {verb.usage()}" } }
+const below_hint = ", as in below 1000 3SM. FEET is from 0 to {minimums.max_feet}, "
+  + "and VISIBILITY is a plain distance such as 1 1/2SM or 0800."
+
+fn misuse(verb: Verb) -> Refusal {
+  Refusal { message: "Usage: {verb.usage()}{if verb == :below { below_hint } else { "" }}" }
+}
 
 fn Verb.usage(self) -> Text {
   if @operand.is_empty() { @name } else { "{@name} {@operand}" }

@@ -17,3 +17,11 @@ pub fn verdict(text: Str) -> Text {
   reading = decode.read_group(text, :body)
   if reading is :rejected(problem) { problem.label() } else { describe(reading) }
 }
+
+pub const five_reports = """
+  KORD 071251Z 27012KT 10SM FEW250 M11/M18 A3034
+  KJFK 071251Z 04018KT 1 1/2SM -SN BKN008 OVC015 M02/M03 A2971
+  KBOS 071254Z 05012KT 10SM BKN0#4 M01/M03 A2980
+  KPHL 071254Z 02010KT 3SM BR OVC010 01/M01 A2975
+  KBUF 071254Z 25025KT M1/4SM +SN VV001 M08/M09 A2966
+  """

@@ -2,6 +2,7 @@
 import exec { Script }
 import extra/tui
 import server/scenarios { CommandResult, HostProcess, becomes_true, run_command, start_command }
+import ./helpers { five_reports }
 
 with scenarios
 
@@ -68,6 +69,33 @@ test "neither a missing clipboard nor a wrong command ends the session" {
   })
 }
 
+test "below lists the reports under my minimums, and then the others in doubt" {
+  with_desktop(() => {
+    copy_text(five_reports)
+    copy_text(five_reports.lines()[0])
+    input = "below 1000 3SM\nbelow 0 1/8SM\nread\nbelow 5000 10SM\nbelow 5000 11SM\n"
+    expect run_command("", input: input) == CommandResult {
+      stdout: """
+        Read 5 reports, with 1 flagged group.
+        Type help to see the commands.
+        Below:
+        2  KJFK  071251Z  IFR            800 ft     1 1/2SM
+        5  KBUF  071254Z  LIFR           100 ft     M1/4SM
+        Can't be ruled out:
+        3  KBOS  071254Z  unknown        -          10SM        1 flagged
+        Can't be ruled out:
+        3  KBOS  071254Z  unknown        -          10SM        1 flagged
+        5  KBUF  071254Z  LIFR           100 ft     M1/4SM
+        Read 1 report, with 0 flagged groups.
+        No report is below that.
+        Below:
+        1  KORD  071251Z  VFR            -          10SM
+
+        """,
+    }
+  })
+}
+
 test "the command line takes only --help" {
   with_desktop(() => {
     expect run_command("--help").stdout.contains("usage")
@@ -107,7 +135,7 @@ test "a pager that fails doesn't end the session" {
     copy_text("KJFK 10SM")
     Exec.register("/bin/sh", Script { code: 1, steps: [:read_to_end] })
     program = start_command("PAGER=more", has_terminal: true)
-    press(program, "show\r", "The pager failed")
+    press(program, each("show\r", "below 1000 3SM\r"), "The pager failed")
     press(program, "help\r", "list the reports")
     program.type_text("quit\r")
     expect program.wait_for_exit(1s) == 0

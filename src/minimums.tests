@@ -1,4 +1,5 @@
 import ./batch
+import ./helpers { five_reports }
 
 fn meters(distance: Str) -> u32? { Minimums.parse("1000", distance)?.meters }
 
@@ -22,18 +23,10 @@ test "the feet are a whole number from 0 to 5000" {
   expect Minimums.parse(each("5001", "-1", "+5", "1,000", "1.5", "", "9".repeat(20)), "3SM") is none
 }
 
-const five = """
-  KORD 071251Z 27012KT 10SM FEW250 M11/M18 A3034
-  KJFK 071251Z 04018KT 1 1/2SM -SN BKN008 OVC015 M02/M03 A2971
-  KBOS 071254Z 05012KT 10SM BKN0#4 M01/M03 A2980
-  KPHL 071254Z 02010KT 3SM BR OVC010 01/M01 A2975
-  KBUF 071254Z 25025KT M1/4SM +SN VV001 M08/M09 A2966
-  """
-
 // The numbers of the reports that are below, and then of those that can't be ruled out.
 fn numbers(feet: Str, distance: Str) -> Text {
   minimums = Minimums.parse(feet, distance) else panic("the minimums were refused")
-  findings = minimums.check(batch.parse(five))
+  findings = minimums.check(batch.parse(five_reports))
   "{findings.below.map(index => index + 1)} {findings.in_doubt.map(index => index + 1)}"
 }
 

@@ -57,6 +57,7 @@ pub fn Session.look(edit self, request: Request) -> Text {
       page = view.flagged(@reports)
       if page.is_empty() { "No group is flagged.\n" } else { page }
     }
+    :below(minimums) => view.below(@reports, minimums)
     :current => @go_to(@current else 0)
     :number(number) => {
       if not (1 <= number <= @reports.size) {

@@ -1,3 +1,6 @@
+import ./helpers { five_reports }
+import ./minimums { Minimums }
+
 fn loaded() -> Session {
   var session = Session.new()
   summary = session.load("KJFK 10SM\nKLAX 11/2SM\nKJFK 3SM\nKSEA RMK KJFK")
@@ -33,6 +36,20 @@ test "going to a station shows all of its reports" {
   expect session.titles(:station("KJFK")) == ["1 of 4: KJFK", "3 of 4: KJFK"]
   expect session.look(:station("EGLL")) fails Refusal { message: "No report is from EGLL." }
   expect session.titles(:next) == ["4 of 4: KSEA"]
+}
+
+const below_marginal: Request = :below(Minimums { feet: 1000, meters: 4800 })
+
+test "below needs reports, and keeps my place" {
+  var session = Session.new()
+  expect session.look(below_marginal) fails Refusal {
+    message: "No reports have been read. Copy some, and type read.",
+  }
+
+  _ = session.load(five_reports)
+  _ = session.look(:number(2))
+  _ = session.look(below_marginal)
+  expect session.titles(:next) == ["3 of 5: KBOS"]
 }
 
 test "reading again starts afresh" {
@@ -75,6 +92,7 @@ test "no control code, at any place in a report, is in any page or completion" {
         shown.add(session.look(request))
       }
 
+      shown.add(session.look(below_marginal))
       shown.add(session.stations().join(" "))
       expect not shown.char_list().any(char => is_control(char))
     }

@@ -4,6 +4,7 @@ import unicode
 import unicode/wrapping
 import ./conditions { Conditions, Doubt }
 import ./group { Group }
+import ./minimums { Minimums }
 import ./report { Report }
 
 // With the mark and the gaps, these add up to 80 columns.
@@ -48,6 +49,23 @@ pub fn flagged(reports: [Report]) -> Text {
 pub fn listing(reports: [Report]) -> Text {
   var page = ""
   for index in 0..reports.size { page.add(list_line(reports, index)) }
+  page
+}
+
+// Lists the reports that are below the minimums, and then the others that are in doubt.
+pub fn below(reports: [Report], minimums: Minimums) -> Text {
+  findings = minimums.check(reports)
+  page = list_part("Below:", reports, findings.below)
+    + list_part("Can't be ruled out:", reports, findings.in_doubt)
+  if page.is_empty() { "No report is below that.\n" } else { page }
+}
+
+fn list_part(heading: Str, reports: [Report], indexes: [Size]) -> Text {
+  require every index in indexes { index < reports.size }
+
+  if indexes.is_empty() { return "" }
+  var page = "{heading}\n"
+  for index in indexes { page.add(list_line(reports, index)) }
   page
 }
 

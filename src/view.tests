@@ -65,6 +65,30 @@ test "the list's columns line up, even with the widest value in each" {
     """
 }
 
+table Weather | groups: Str                   | is_below: Bool | is_in_doubt: Bool {
+  at_minimums | "3SM OVC010 18/12 TEMPO 0800" | false          | false
+  low_cloud   | "10SM BKN009 18/12"           | true           | false
+  fog         | "M1/4SM VV/// 18/12"          | true           | true
+  damaged     | "10SM OVC0O2 18/12"           | false          | true
+}
+
+test "below gives each report that it finds the line that it has in the list" (all: List<Weather>) {
+  reports = batch.parse(all.map(weather => "KJFK {weather.groups}").join("\n"))
+  var under = "", unsure = ""
+  for index, line in listing(reports).lines() {
+    if all[index].is_below { under.add("{line}\n") }
+    if all[index].is_in_doubt and not all[index].is_below { unsure.add("{line}\n") }
+  }
+
+  expect below(reports, Minimums { feet: 1000, meters: 4800 })
+    == match (under.is_empty(), unsure.is_empty()) {
+      (true, true) => "No report is below that.\n"
+      (false, true) => "Below:\n{under}"
+      (true, false) => "Can't be ruled out:\n{unsure}"
+      (false, false) => "Below:\n{under}Can't be ruled out:\n{unsure}"
+    }
+}
+
 // The lines under the report's text, in the explanation of one with these groups after its wind.
 fn lines_under(groups: Str) -> Text {
   page = explanation(batch.parse("KJFK 071251Z 27010KT {groups}"), 0)

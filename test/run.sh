@@ -31,6 +31,8 @@ run list 'show all' 'goto KJFK' flagged
 expect_text out 'Read 20,000 reports, with 20,000 flagged groups.'
 expect_text out '20000  KJFK'
 test "$(grep -c '^Report 20000 of 20000' out)" -eq 3
+run 'below 1000 3SM'
+test "$(grep -c ' KJFK  121251Z  IFR or worse ' out)" -eq 20000
 
 echo >> copied
 run list
@@ -41,9 +43,17 @@ expect_text err 'No reports have been read'
 yes 1 | head -n 500000 > copied
 run 'show all'
 expect_text out 'Report 500000 of 500000'
+run list 'below 1000 3SM'
+test "$(grep -c ' unknown ' out)" -eq 1000000
 yes 1 | head -n 500000 | tr '\n' ' ' > copied
 run flagged
 test "$(grep -c '^! 1 ' out)" -eq 500000
 yes RA | head -n 500000 | tr -d '\n' > copied
 run show
 expect_text out 'RA is given twice'
+
+# The most visibilities in one observation, with the lowest last.
+{ yes 9SM | head -n 249999 | tr '\n' ' '; echo 2SM; } > copied
+run 'below 0 3SM'
+expect_text out 'Below:'
+expect_text out 'IFR or worse   -          2SM'
