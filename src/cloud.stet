@@ -58,10 +58,28 @@ table whole_sky(text: Str) -> Str? {
 }
 
 // Returns the height in feet of an accepted BKN, OVC or VV group, if it was measured.
-pub fn ceiling(text: Str) -> Int? { 100 * (try digits.exactly(3, try ceiling_field(text))) }
+pub fn ceiling(text: Str) -> Int? {
+  claim if is_sound(text) {
+    if text.starts_with("VV") and text != "VV///" {
+      result is some(feet) and feet == 100 * digits.value(text.bytes[2..])
+    } else if text.bytes[..3] is "BKN" | "OVC" and text.bytes[3..6] != "///" {
+      result is some(feet) and feet == 100 * digits.value(text.bytes[3..6])
+    } else {
+      result is none
+    }
+  }
+
+  100 * (try digits.exactly(3, try ceiling_field(text)))
+}
 
 // Whether an accepted cloud group could be a ceiling, but lacks the cover or the height to tell.
 pub fn may_hide_ceiling(text: Str) -> Bool {
+  claim if is_sound(text) {
+    result
+      == not (text.bytes[..3] is "SKC" | "CLR" | "NSC" | "NCD" | "FEW" | "SCT"
+        or ceiling(text) is not none)
+  }
+
   text.starts_with("///") or ceiling_field(text) == "///"
 }
 

@@ -152,6 +152,10 @@ pub fn Distance.tenths(self) -> Int { 10 * Int(@meters) + @bound.tenths }
 
 // Returns what an accepted visibility group measured, or none if it measured nothing.
 pub fn measure(text: Str) -> Distance? {
+  claim if text == "CAVOK" { result == Distance { meters: 10_000 } }
+  claim if is_sound(text) { (result is none) == (text is "////" | "////SM") }
+  claim if is_sound(text) and result is some(distance) { spells(text, distance) }
+
   if text.strip_suffix("SM") is some(field) {
     bound: Bound = match field.get(0) {
       some('M') => :under
@@ -172,6 +176,8 @@ pub fn measure(text: Str) -> Distance? {
 }
 
 fn miles_in_meters(field: Str) -> u32? {
+  claim if is_miles(field) { result is some(meters) and meters == 100 * sixteenths(field) }
+
   if field.cut(' ') is (whole, some(fraction)) {
     return (try whole_in_meters(whole)) + (try fraction_in_meters(fraction))
   }
@@ -185,6 +191,10 @@ fn whole_in_meters(field: Str) -> u32? {
 }
 
 fn fraction_in_meters(field: Str) -> u32? {
+  claim if is_fraction(field) {
+    result is some(meters) and meters == 100 * fraction_in_sixteenths(field)
+  }
+
   fraction = try parse_fraction(field)
   if not fraction.is_reportable() { return none }
   u32(fraction.top * meters_per_mile / fraction.bottom)
@@ -234,4 +244,49 @@ spec fn is_meters(field: [u8]) -> Bool {
       or meters % 1000 == 0
       or (meters <= 5000 and meters % 100 == 0)
       or (meters <= 800 and meters % 50 == 0))
+}
+
+// The claims' own account of the distance that a sound group spells.
+spec fn spells(text: [u8], distance: Distance) -> Bool {
+  if text.ends_with("SM") {
+    miles = text[if text[0] is 'M' | 'P' { 1 } else { 0 }..text.size - 2]
+    distance.meters == 100 * sixteenths(miles)
+      and (distance.bound == :under) == (text[0] == 'M')
+      and (distance.bound == :over) == (text[0] == 'P')
+      and not distance.has_direction
+  } else {
+    distance.meters == (if text[..4] == "9999" { 10_000 } else { digits.value(text[..4]) })
+      and distance.bound == :exact
+      and distance.has_direction == (text.size is 5 | 6)
+  }
+}
+
+spec fn sixteenths(miles: [u8]) -> Int {
+  if miles.cut(' ') is (whole, some(fraction)) {
+    16 * digits.value(whole) + fraction_in_sixteenths(fraction)
+  } else if is_fraction(miles) {
+    fraction_in_sixteenths(miles)
+  } else {
+    16 * digits.value(miles)
+  }
+}
+
+spec fn fraction_in_sixteenths(fraction: [u8]) -> Int {
+  match fraction {
+    "1/16" => 1
+    "1/8" => 2
+    "3/16" => 3
+    "1/4" => 4
+    "5/16" => 5
+    "3/8" => 6
+    "7/16" => 7
+    "1/2" => 8
+    "9/16" => 9
+    "5/8" => 10
+    "11/16" => 11
+    "3/4" => 12
+    "13/16" => 13
+    "7/8" => 14
+    else => 15
+  }
 }
