@@ -82,6 +82,16 @@ pub proof fn rejected_group_changes_no_other(report: Report, at: Size, shorter: 
   texts_decide_readings(shorter.groups, report.groups.without(at))
 }
 
+// Cut a report short, and the groups that are left are read just as they were.
+pub proof fn later_groups_change_no_earlier(report: Report, at: Size, shorter: Report) {
+  require at <= report.groups.size
+  require shorter.groups.map(group => group.text) == report.groups[..at].map(group => group.text)
+
+  claim shorter.groups == report.groups[..at]
+
+  texts_decide_readings(shorter.groups, report.groups[..at])
+}
+
 spec fn is_read_in_order(groups: [Group]) -> Bool {
   every at, group in groups {
     section = section_after(accepted(groups[..at]))
