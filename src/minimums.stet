@@ -26,8 +26,17 @@ pub fn Minimums.parse(feet: Str, distance: Str) -> Minimums? {
 pub data Findings { below: List<Size> = [], in_doubt: List<Size> = [] }
 
 pub fn Minimums.check(self, reports: [Report]) -> Findings {
+  // Each list has just the reports that belong in it, once and in order.
+  claim result.below == range_list(0, reports.size).filter(at => is_under(reports[at], self))
+  claim result.in_doubt == range_list(0, reports.size)
+    .filter(at => not is_under(reports[at], self) and conditions.is_in_doubt(reports[at].groups))
+
   var findings = Findings {}
   for index, report in reports {
+    invariant findings.below == range_list(0, index).filter(at => is_under(reports[at], self))
+    invariant findings.in_doubt == range_list(0, index)
+      .filter(at => not is_under(reports[at], self) and conditions.is_in_doubt(reports[at].groups))
+
     found = Conditions.of(report)
     if found.is_below(@feet, @meters) {
       findings.below.push(index)
@@ -37,4 +46,20 @@ pub fn Minimums.check(self, reports: [Report]) -> Findings {
   }
 
   findings
+}
+
+// The user's side of it, which doesn't go by the report's one ceiling and visibility: some observed
+// group is too low. A visibility with a direction is passed over if one without was measured.
+pub spec fn is_under(report: Report, minimums: Minimums) -> Bool {
+  observation = conditions.observed(report.groups)
+  has_overall = any group in observation {
+    conditions.gives_distance(group)?.has_direction == false
+  }
+
+  any group in observation {
+    (conditions.gives_ceiling(group) is some(feet) and feet < minimums.feet)
+      or (conditions.gives_distance(group) is some(distance)
+        and conditions.in_tenths(distance) < 10 * minimums.meters
+        and not (distance.has_direction and has_overall))
+  }
 }

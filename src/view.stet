@@ -4,7 +4,7 @@ import unicode
 import unicode/wrapping
 import ./conditions { Conditions, Doubt }
 import ./group { Group }
-import ./minimums { Minimums }
+import ./minimums { Minimums, is_under }
 import ./report { Report }
 
 // With the mark and the gaps, these add up to 80 columns.
@@ -54,6 +54,13 @@ pub fn listing(reports: [Report]) -> Text {
 
 // Lists the reports that are below the minimums, and then the others that are in doubt.
 pub fn below(reports: [Report], minimums: Minimums) -> Text {
+  // Rule 7: the page leaves out no report that's under the minimums or in doubt.
+  claim every index, report in reports {
+    if is_under(report, minimums) or conditions.is_in_doubt(report.groups) {
+      result.contains(list_line(reports, index))
+    }
+  }
+
   findings = minimums.check(reports)
   page = list_part("Below:", reports, findings.below)
     + list_part("Can't be ruled out:", reports, findings.in_doubt)
@@ -62,6 +69,7 @@ pub fn below(reports: [Report], minimums: Minimums) -> Text {
 
 fn list_part(heading: Str, reports: [Report], indexes: [Size]) -> Text {
   require every index in indexes { index < reports.size }
+  claim every index in indexes { result.contains(list_line(reports, index)) }
 
   if indexes.is_empty() { return "" }
   var page = "{heading}\n"
