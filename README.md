@@ -3,7 +3,8 @@
 Spells out coded aviation weather reports (METAR and SPECI), one group at a time: wind, visibility,
 runway visual range, weather, clouds, temperature, pressure and trend. It reads `1 1/2SM` as one
 visibility. A group that's corrupt or could mean two things is marked with `!` and explained, and the
-rest of the report is still read. It's a study and checking aid, and no substitute for a briefing.
+rest of the report is still read. Each report gets a flight category (VFR, MVFR, IFR or LIFR) from its
+ceiling and visibility. It's a study and checking aid, and no substitute for a briefing.
 
 ## Running it
 Build it with `stet build`. Copy some reports, one to a line, and run `tmp/main`.
@@ -12,12 +13,18 @@ Build it with `stet build`. Copy some reports, one to a line, and run `tmp/main`
 |-|-|
 | `read` | Reads the copied text again |
 | `paste` | Takes reports pasted into the terminal, up to a line that's just `.` |
-| `list` | Lists the reports |
+| `list` | Lists the reports, each with its category, ceiling and visibility |
 | `show`, `show 2`, `show all` | Explains the current report, the second one, or all of them |
 | `next`, `previous` | Explains the next report, or the one before |
 | `goto KJFK` | Explains each of a station's reports |
 | `flagged` | Shows only the flagged groups |
+| `below 1000 3SM` | Lists the reports with a ceiling under 1,000 feet or a visibility under 3 miles, and then the others that are in doubt |
 | `help`, `quit` | Lists the commands, or leaves |
+
+A report is in doubt if its observation is damaged or incomplete, so that the weather may be worse than
+it seems. Its category is then `unknown`, `MVFR or worse`, `IFR or worse` or `LIFR`, and its explanation
+says why. NOTES.md has the exact rules. `below` takes 0 to 5000 feet, and miles or meters as a report
+writes them, such as `1 1/2SM` or `0800`.
 
 Tab completes commands and stations, and Up recalls earlier commands. Explanations open in `less`, or
 in your `PAGER`. On Linux, reading the clipboard needs `wl-paste`, `xclip` or `xsel`. Text longer
@@ -31,6 +38,8 @@ After its opening messages, that prints:
 
     Report 1 of 1: KJFK
     KJFK 1 1/2SM BR 18/19 A2970
+    IFR or worse: no ceiling found, visibility 1 1/2SM
+    In doubt: 18/19 is flagged, and may hide worse weather
 
       KJFK           Station      the ICAO code of the reporting station
       1 1/2SM        Visibility   1 1/2 statute miles
@@ -71,6 +80,17 @@ After its opening messages, that prints:
 - Wind, visibility, weather and clouds between a trend and the remarks are labeled as a forecast.
 - These proofs say what can't be accepted. That a sound group is accepted is tested, as below.
 
+**Categories and minimums**
+- The ceiling and the visibility are the lowest that the observation's accepted groups measured, by the
+  numbers written in them. A visibility with a direction only counts if none without one was measured.
+- A report is in doubt exactly when NOTES.md says, and has the category that NOTES.md gives. A report in
+  doubt is never called VFR.
+- Cut a report off at an accepted trend group or `RMK`, and its ceiling, visibility and category are the
+  same. A corrupt `TEMPO` or an unknown `INTER` isn't a trend, so what follows one can change them.
+- `below` finds just the reports that are under the minimums, and then just the others in doubt, once
+  each and in order. Its page has a line for every one of them. The proof starts once the minimums have
+  been read, and leaves out what a line says and which heading it's under.
+
 No index, slice or sum in this program's own code goes out of range.
 
 ## What's only tested
@@ -91,6 +111,9 @@ No index, slice or sum in this program's own code goes out of range.
   after the heading, with each kind of line end.
 - That the clipboard and `paste` hand over the whole text or refuse it, at the limit and just past it.
   Generated text is compared byte for byte, from a pipe and from a terminal.
+- That the first of two equal visibilities is shown, and which reason is given for doubt. The category,
+  ceiling and visibility are also compared with a plain model, on every report of four sample groups.
+- How the minimums that you type are read or refused.
 - The commands and the views, including that a page loses no word of a report or its explanation, and
   that `flagged` shows every flagged group and no others.
 - That copied control codes never reach the terminal, with each code at each place in a sample report.
