@@ -86,7 +86,8 @@ After its opening messages, that prints:
 - A report is in doubt exactly when NOTES.md says, and has the category that NOTES.md gives. A report in
   doubt is never called VFR.
 - Cut a report off at an accepted trend group or `RMK`, and its ceiling, visibility and category are the
-  same. A corrupt `TEMPO` or an unknown `INTER` isn't a trend, so what follows one can change them.
+  same. That leaves out a corrupt `TEMPO` or `RMK`, and an unknown `INTER`: what follows one is read as
+  ordinary groups, and can change them.
 - `below` finds just the reports that are under the minimums, and then just the others in doubt, once
   each and in order. Its page has a line for every one of them. The proof starts once the minimums have
   been read, and leaves out what a line says and which heading it's under.
