@@ -1,11 +1,12 @@
 # Notes
 
 ## Open questions about the spec
-- **Should a flagged group after the observation put a report in doubt, if it may be a damaged
-  visibility or cloud group?** It doesn't, so `10SM FEW030 18/12 A2992 OVC0O9` is VFR, with one flag.
-  A flagged group has no kind, and the ticket has `WS R34L` leave a report VFR there.
-- **What's the visibility if several are measured, and each has a compass direction?** It's the lowest
-  of them.
+- **May `TWR VIS 1 1/2`, with no `SM`, be read as 1 1/2 miles?** It isn't, and gets no row, though it's
+  the usual way to write that distance. The ticket takes a distance with or without `SM`, but SPEC.md
+  and rule 2 only let a whole number be joined to a fraction that ends in `SM`. The ticket doesn't name
+  that rule, so it stands until the owner makes an exception for the remarks.
+- **Is `TWR VIS P15` over 15 miles?** It's taken to be, since `P` is just over its number, and gets no
+  row.
 
 ## Rules that must always hold
 1. Nothing in my report is lost or changed: its groups, joined back together, are its text with each
@@ -21,6 +22,8 @@
    never called VFR.
 8. A report's trend and remarks never change its ceiling, visibility or category.
 9. Working out a category changes nothing about how a group is read, and doubt flags no group.
+10. A visibility in the remarks is spelled out whole and right, or not at all.
+11. A report with no row for a visibility in its remarks is explained as if none had been looked for.
 
 ## Other rules
 ### Reading reports
@@ -49,7 +52,7 @@
   or a correction comes before it. One that's also valid weather or visibility, such as `TSRA` or
   `P6SM`, is ambiguous.
 - The order of the other groups isn't checked, and nor is a repeat. Reports have to be in capitals.
-- Remarks, from `RMK` on, are shown as they are, and are never flagged.
+- Remarks, from `RMK` on, are shown in full as they are, and are never flagged.
 - Wind, visibility, weather and clouds after a trend such as `TEMPO` are labeled as a forecast.
 - A group of a kind that isn't decoded, such as wind shear or a runway's state, is flagged as unknown.
 - These are ambiguous: `11/2SM`, a lone `1`, `1/2` or `3/16`, a wind from `000` that isn't calm, and
@@ -68,12 +71,27 @@
   `P99`.
 - `M00` is just below 0 °C, so `M00/00` has a dew point above its temperature.
 
+### Visibility in the remarks
+- In the remarks, `TWR VIS` or `SFC VIS` and a distance get a `Visibility` row. These rows come after the
+  remarks, in the order written, and the `RMK` row then says that the remarks are only partly decoded.
+- The distance is one group that a report would accept as up to 15 statute miles, with or without its
+  `SM`. It may have `M` or `P`. Any other distance gets no row and no flag.
+- So `1 1/2SM` gets a row, and `1 1/2`, which is two groups, gets none.
+- There's no row if the next word may be more of the distance:
+  - `V`, alone or before a digit, as in `1 V 2`
+  - `M` or `KM`, after a distance with no `SM`
+  - a fraction, even a damaged or varying one, after a whole number with no `SM`. That's a word with
+    just digits or nothing before its first slash, or with 2, 4, 8 or 16 after it. A snow depth such as
+    `4/021`, cloud types such as `8/57/` and missing data that ends in `///` aren't fractions.
+- Any other word starts the next remark. So `TWR VIS 1 12` and `TWR VIS 1 # 1/2` are read as 1 mile.
+
 ### Flight categories
 - The observation is a report's groups before its first accepted temperature, pressure, trend or `RMK`.
   Only its accepted groups give the ceiling and the visibility.
 - The ceiling is the lowest measured `BKN`, `OVC` or `VV`. There may be none.
 - The visibility is the lowest measured one, the first in a tie. One with a compass direction counts
-  only if none without is measured. `NDV` isn't a direction.
+  only if none without is measured, so if each has a direction, it's the lowest of them. `NDV` isn't a
+  direction.
 - A mile counts as 1,600 meters, and `9999` and `CAVOK` as 10,000 meters. `M` is just under its number,
   and `P` just over. So `9999`, `CAVOK` and `P6SM` are all under a minimum of `7SM`.
 - The category is the first that fits: LIFR under 500 feet or 1 mile, IFR under 1,000 feet or 3 miles,
@@ -85,6 +103,8 @@
   - has a cloud group, other than `FEW` or `SCT`, whose cover or height is unmeasured
   - isn't ended by a temperature or pressure
   - is followed by an accepted visibility or cloud group, before any trend or `RMK`
+- A flagged group after the observation isn't a doubt, even if it may be a damaged visibility or cloud
+  group. So `10SM FEW030 18/12 A2992 OVC0O9` is VFR, with one flag.
 - In doubt, VFR is shown as `unknown`, MVFR as `MVFR or worse` and IFR as `IFR or worse`. LIFR stays.
 - An explanation gives one reason for doubt. It names the first group at fault, and only if there's
   none does it say what's missing.
