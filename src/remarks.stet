@@ -1,0 +1,63 @@
+// Finds the visibilities that a report gives in its remarks, such as TWR VIS 1/2.
+import ./group { Group }
+import ./visibility { Distance, meters_per_mile }
+
+const max_miles = 15
+
+// A remark as it was written, and what it means.
+pub data Remark { text: Text, meaning: Text }
+
+// Returns them in the order written.
+pub fn visibilities(groups: [Group]) -> List<Remark> {
+  var found = List<Remark>()
+  for at in 0..groups.size {
+    if visibility_at_start(groups[at..]) is some(remark) { found.push(remark) }
+  }
+
+  found
+}
+
+// By rule 2 the distance is one group, so 1 1/2SM is a distance and 1 1/2 isn't.
+fn visibility_at_start(groups: [Group]) -> Remark? {
+  [source, keyword, distance, ..] = groups else return none
+  if source.kind() != :remark or keyword.text != "VIS" { return none }
+  place = try place_of(source.text)
+  if groups.get(3) is some(next) and may_continue(distance.text, next.text) { return none }
+  miles = try explain_distance(distance.text)
+  Remark { text: "{source.text} VIS {distance.text}", meaning: "{place}, {miles}" }
+}
+
+table place_of(source: Str) -> Str? {
+  "TWR" => "from the control tower"
+  "SFC" => "at the surface"
+  else  => none
+}
+
+fn explain_distance(distance: Str) -> Text? {
+  group = "{distance.trim_suffix("SM")}SM"
+  meaning = visibility.explain(group) catch _ { return none }
+  measured = try visibility.measure(group)
+  limit = Distance { meters: max_miles * meters_per_mile }
+  if measured.tenths() <= limit.tenths() { meaning } else { none }
+}
+
+// Rule 10: the 1 of "1 1/2" or "1 V 2" mustn't be passed off as the whole distance.
+fn may_continue(distance: Str, next: Str) -> Bool {
+  if next.starts_with("V") and (next.size == 1 or next[1].is_digit()) { return true }
+  if distance.ends_with("SM") { return false }
+  next is "M" | "KM" or (not distance.has('/') and may_be_fraction(next))
+}
+
+// One half is enough to go by, since the other may be damaged or varying.
+fn may_be_fraction(word: Str) -> Bool {
+  (top, some(bottom)) = word.cut('/') else return false
+  (top.bytes.all(byte => byte.is_digit()) or bottom is "2" | "4" | "8" | "16")
+    and not is_coded_data(word)
+}
+
+// A snow depth such as 4/021, cloud types such as 8/57/, or missing data such as 6////.
+fn is_coded_data(word: Str) -> Bool {
+  if word.ends_with("///") { return true }
+  (kind, some(code)) = word.cut('/') else return false
+  kind is "4" | "8" and code.size == 3 and code.bytes.all(byte => byte.is_digit() or byte == '/')
+}
