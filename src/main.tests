@@ -96,6 +96,19 @@ test "below lists the reports under my minimums, and then the others in doubt" {
   })
 }
 
+test "a visibility in the remarks is explained, and changes no other command" {
+  with_desktop(() => {
+    copy_text("KJFK 071251Z 27010KT 10SM CLR 18/12 A2992 RMK TWR VIS 1/2")
+    output = run_command("", input: "show\nlist\nbelow 1000 3SM\nflagged\n").stdout
+    expect output.lines().last_items(4) == [
+      "  TWR VIS 1/2    Visibility   from the control tower, 1/2 statute mile",
+      "1  KJFK  071251Z  VFR            -          10SM",
+      "No report is below that.",
+      "No group is flagged.",
+    ]
+  })
+}
+
 test "the command line takes only --help" {
   with_desktop(() => {
     expect run_command("--help").stdout.contains("usage")

@@ -3,8 +3,9 @@ import printf
 import unicode
 import unicode/wrapping
 import ./conditions { Conditions, Doubt }
-import ./group { Group }
+import ./group { Group, Kind }
 import ./minimums { Minimums, is_under }
+import ./remarks
 import ./report { Report }
 
 // With the mark and the gaps, these add up to 80 columns.
@@ -17,19 +18,30 @@ const category_width = 13
 const ceiling_width = 9
 const visibility_width = 10
 
-// Explains each group of the report at this index.
+const partly_decoded = "the rest is remarks, which are only partly decoded"
+
+// Explains each group of the report at this index, and then each visibility in its remarks.
 pub fn explanation(reports: [Report], index: Size) -> Text {
   require index < reports.size
 
   groups = reports[index].groups
+  decoded = remarks.visibilities(groups)
   var page = title(reports, index) + summary(Conditions.of(reports[index])) + "\n"
   for group in groups {
-    if group.kind() != :remark { page.add(group_rows(group)) }
+    if group.kind() == :remarks_start and not decoded.is_empty() {
+      page.add(rows(' ', group.text, Kind.remarks_start.label, partly_decoded))
+    } else if group.kind() != :remark {
+      page.add(group_rows(group))
+    }
   }
 
   // Remarks are free text, and read better as a sentence than as a row for each word.
-  remarks = groups.filter(group => group.kind() == :remark).map(group => group.text)
-  if not remarks.is_empty() { page.add(rows(' ', "", "", remarks.join(" "))) }
+  words = groups.filter(group => group.kind() == :remark).map(group => group.text)
+  if not words.is_empty() { page.add(rows(' ', "", "", words.join(" "))) }
+  for remark in decoded {
+    page.add(rows(' ', remark.text, Kind.visibility.label, remark.meaning))
+  }
+
   page
 }
 

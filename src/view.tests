@@ -117,6 +117,57 @@ test "an explanation gives each reason for doubt" {
   expect lines_under(groups).cut('\n').1 == "In doubt: {reason}"
 }
 
+const clear_day = "KJFK 071251Z 27010KT 10SM CLR 18/12 A2992"
+
+fn page_of(report: Str) -> Text { explanation(batch.parse(report), 0) }
+
+test "a visibility in the remarks gets a row after them" {
+  page = page_of("KDEN 071253Z 00000KT 1/4SM FZFG VV002 M06/M06 A3011 RMK AO2 TWR VIS 1/2 SLP231")
+  expect page.lines()[2] == "LIFR: ceiling 200 feet, visibility 1/4SM"
+  expect page.lines().last_items(3) == [
+    "  RMK            Remarks      the rest is remarks, which are only partly decoded",
+    "                              AO2 TWR VIS 1/2 SLP231",
+    "  TWR VIS 1/2    Visibility   from the control tower, 1/2 statute mile",
+  ]
+}
+
+test "each visibility in the remarks has its own row, in the order written" {
+  page = page_of("{clear_day} RMK SFC VIS 2 TWR VIS M1/4 TWR VIS 1 1/2SM SFC VIS 15 SFC VIS 15SM")
+  expect page.lines().last_items(6) == [
+    "  SFC VIS 2      Visibility   at the surface, 2 statute miles",
+    "  TWR VIS M1/4   Visibility   from the control tower, less than 1/4 statute mile",
+    "  TWR VIS 1 1/2SM",
+    "                 Visibility   from the control tower, 1 1/2 statute miles",
+    "  SFC VIS 15     Visibility   at the surface, 15 statute miles",
+    "  SFC VIS 15SM   Visibility   at the surface, 15 statute miles",
+  ]
+}
+
+test "remarks that get no row are still said not to be decoded" {
+  remark = each(
+    "TWR VIS",
+    "TWR VIS SLP231",
+    "TWR VIS ////",
+    "TWR VIS 0800",
+    "TWR VIS 1/2V2",
+    "TWR VIS 20",
+    "TWR VIS 11/2",
+    "TWR VIS 1 1/2",
+    "SFC VIS 3/7",
+    "VIS 2",
+  )
+  expect page_of("{clear_day} RMK {remark}")
+    == page_of(clear_day).replace(clear_day, "{clear_day} RMK {remark}")
+      + "  RMK            Remarks      the rest is remarks, which aren't decoded\n"
+      + "                              {remark}\n"
+}
+
+test "outside the remarks, TWR VIS and its distance are flagged, and get no row" {
+  page = page_of("{clear_day} TWR VIS 2")
+  expect page.lines().filter_map(line => line.strip_prefix("! ")?.cut(' ').0) == ["TWR", "VIS", "2"]
+  expect page.count("Visibility") == 1
+}
+
 table Piece  | text: Str | is_bad: Bool {
   wind       | "27010KT" | false
   mist       | "BR"      | false

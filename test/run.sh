@@ -57,3 +57,9 @@ expect_text out 'RA is given twice'
 run 'below 0 3SM'
 expect_text out 'Below:'
 expect_text out 'IFR or worse   -          2SM'
+
+# The most visibilities in one report's remarks.
+{ printf 'KJFK RMK  '; yes 'TWR VIS 2' | head -n 99999 | tr '\n' ' '; } > copied
+test "$(wc -c < copied)" -eq 1000000
+run show
+test "$(grep -c 'from the control tower, 2 statute miles$' out)" -eq 99999
