@@ -9,6 +9,10 @@ pub data Remark { text: Text, meaning: Text }
 
 // Returns them in the order written.
 pub fn visibilities(groups: [Group]) -> List<Remark> {
+  claim every remark in result {
+    any at in 0..groups.size { is_whole_visibility(remark.text, groups[at..]) }
+  }
+
   var found = List<Remark>()
   for at in 0..groups.size {
     if visibility_at_start(groups[at..]) is some(remark) { found.push(remark) }
@@ -19,6 +23,8 @@ pub fn visibilities(groups: [Group]) -> List<Remark> {
 
 // By rule 2 the distance is one group, so 1 1/2SM is a distance and 1 1/2 isn't.
 fn visibility_at_start(groups: [Group]) -> Remark? {
+  claim if result is some(remark) { is_whole_visibility(remark.text, groups) }
+
   [source, keyword, distance, ..] = groups else return none
   if source.kind() != :remark or keyword.text != "VIS" { return none }
   place = try place_of(source.text)
@@ -34,6 +40,8 @@ table place_of(source: Str) -> Str? {
 }
 
 fn explain_distance(distance: Str) -> Text? {
+  claim if result is not none { is_up_to_15_miles(distance) }
+
   group = "{distance.trim_suffix("SM")}SM"
   meaning = visibility.explain(group) catch _ { return none }
   measured = try visibility.measure(group)
@@ -60,4 +68,31 @@ fn is_coded_data(word: Str) -> Bool {
   if word.ends_with("///") { return true }
   (kind, some(code)) = word.cut('/') else return false
   kind is "4" | "8" and code.size == 3 and code.bytes.all(byte => byte.is_digit() or byte == '/')
+}
+
+// The claims' own account of a remark that may be spelled out, at the start of these groups.
+spec fn is_whole_visibility(text: [u8], groups: [Group]) -> Bool {
+  groups.size >= 3
+    and groups[0].reading is :accepted(:remark, _)
+    and groups[0].text is "TWR" | "SFC"
+    and groups[1].text == "VIS"
+    and text == groups[0].text.bytes + " VIS " + groups[2].text.bytes
+    and is_up_to_15_miles(groups[2].text)
+    and not (groups.size > 3 and is_split(groups[2].text, groups[3].text))
+}
+
+spec fn is_up_to_15_miles(distance: [u8]) -> Bool {
+  field = without_unit(distance)
+  miles = if field.starts_with("M") or field.starts_with("P") { field[1..] } else { field }
+  most = if field.starts_with("P") { 15 * 16 - 1 } else { 15 * 16 }
+  visibility.is_miles(miles) and visibility.sixteenths(miles) <= most
+}
+
+// Showing the first word alone would leave out a fraction of a mile.
+spec fn is_split(first: [u8], second: [u8]) -> Bool {
+  not first.ends_with("SM") and not first.has('/') and visibility.is_fraction(without_unit(second))
+}
+
+spec fn without_unit(distance: [u8]) -> [u8] {
+  if distance.ends_with("SM") { distance[..distance.size - 2] } else { distance }
 }

@@ -221,7 +221,7 @@ pub proof fn starts_with_number(text: [u8]) {
     or (text.size >= 3 and '0' <= text[if text[0] is 'M' | 'P' { 1 } else { 0 }] <= '9')
 }
 
-spec fn is_miles(field: [u8]) -> Bool {
+pub spec fn is_miles(field: [u8]) -> Bool {
   if field.cut(' ') is (whole, some(fraction)) {
     digits.is_field(whole.size, whole) and digits.value(whole) < 15 and is_fraction(fraction)
   } else if field.size <= 3 and digits.is_field(field.size, field) {
@@ -232,7 +232,7 @@ spec fn is_miles(field: [u8]) -> Bool {
   }
 }
 
-spec fn is_fraction(field: [u8]) -> Bool {
+pub spec fn is_fraction(field: [u8]) -> Bool {
   field is "1/2" | "1/4" | "3/4" | "1/8" | "3/8" | "5/8" | "7/8"
     or field is "1/16" | "3/16" | "5/16" | "7/16" | "9/16" | "11/16" | "13/16" | "15/16"
 }
@@ -261,7 +261,7 @@ spec fn spells(text: [u8], distance: Distance) -> Bool {
   }
 }
 
-spec fn sixteenths(miles: [u8]) -> Int {
+pub spec fn sixteenths(miles: [u8]) -> Int {
   if miles.cut(' ') is (whole, some(fraction)) {
     16 * digits.value(whole) + fraction_in_sixteenths(fraction)
   } else if is_fraction(miles) {
