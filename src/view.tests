@@ -162,6 +162,29 @@ test "remarks that get no row are still said not to be decoded" {
       + "                              {remark}\n"
 }
 
+table Phrase | text: Str         | meaning: Str? {
+  tower      | "TWR VIS 3/4"     | "from the control tower, 3/4 statute mile"
+  surface    | "SFC VIS 2"       | "at the surface, 2 statute miles"
+  joined     | "SFC VIS 2 1/2SM" | "at the surface, 2 1/2 statute miles"
+  not_joined | "TWR VIS 2 1/2"   | none
+  varying    | "TWR VIS 1 1/2V2" | none
+  missing    | "TWR VIS"         | none
+  snow_depth | "4/021"           | none
+  heat       | "10142"           | none
+  again      | "RMK"             | none
+}
+
+test "any remarks are shown in full, and then a row for each visibility" (phrases: List<Phrase>) {
+  text = phrases.map(phrase => phrase.text).join(" ")
+  added =
+    phrases.filter_map(phrase => phrase.meaning.map(words => "{phrase.text} Visibility {words}"))
+  how = if added.is_empty() { "aren't" } else { "are only partly" }
+  report = "{clear_day} RMK {text}"
+  expected = page_of(clear_day).replace(clear_day, report)
+    + "RMK Remarks the rest is remarks, which {how} decoded {text} {added.join(" ")}"
+  expect page_of(report).words().list() == expected.words().list()
+}
+
 test "outside the remarks, TWR VIS and its distance are flagged, and get no row" {
   page = page_of("{clear_day} TWR VIS 2")
   expect page.lines().filter_map(line => line.strip_prefix("! ")?.cut(' ').0) == ["TWR", "VIS", "2"]
