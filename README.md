@@ -4,7 +4,8 @@ Spells out coded aviation weather reports (METAR and SPECI), one group at a time
 runway visual range, weather, clouds, temperature, pressure and trend. It reads `1 1/2SM` as one
 visibility. A group that's corrupt or could mean two things is marked with `!` and explained, and the
 rest of the report is still read. Each report gets a flight category (VFR, MVFR, IFR or LIFR) from its
-ceiling and visibility. It's a study and checking aid, and no substitute for a briefing.
+ceiling and visibility. A tower or surface visibility in the remarks is spelled out too. It's a study
+and checking aid, and no substitute for a briefing.
 
 ## Running it
 Build it with `stet build`. Copy some reports, one to a line, and run `tmp/main`.
@@ -25,6 +26,10 @@ A report is in doubt if its observation is damaged or incomplete, so that the we
 it seems. Its category is then `unknown`, `MVFR or worse`, `IFR or worse` or `LIFR`, and its explanation
 says why. NOTES.md has the exact rules. `below` takes 0 to 5000 feet, and miles or meters as a report
 writes them, such as `1 1/2SM` or `0800`.
+
+In the remarks, `TWR VIS 1/2` or `SFC VIS 2SM` gets a row at the end of the explanation, if it's a sound
+distance of up to 15 miles. It doesn't change the category. A whole number and a fraction need their
+`SM`, so `TWR VIS 1 1/2` gets no row, and has to be read from the remarks, which are shown in full.
 
 Tab completes commands and stations, and Up recalls earlier commands. Explanations open in `less`, or
 in your `PAGER`. On Linux, reading the clipboard needs `wl-paste`, `xclip` or `xsel`. Text longer
@@ -92,6 +97,12 @@ After its opening messages, that prints:
   each and in order. Its page has a line for every one of them. The proof starts once the minimums have
   been read, and leaves out what a line says and which heading it's under.
 
+**Visibility in the remarks**
+- A visibility is only taken from `TWR VIS` or `SFC VIS` in the remarks and the one group after it, as
+  written. That group has the form of a visibility in miles, with or without `SM`, and is at most 15.
+- A whole number with no `SM` is never taken if the next word is a fraction that reports use.
+- These proofs say what can't be taken. Finding each sound one, and its row, are only tested.
+
 No index, slice or sum in this program's own code goes out of range.
 
 ## What's only tested
@@ -114,6 +125,10 @@ No index, slice or sum in this program's own code goes out of range.
   Generated text is compared byte for byte, from a pipe and from a terminal.
 - That the first of two equal visibilities is shown, and which reason is given for doubt. The category,
   ceiling and visibility are also compared with a plain model, on every report of four sample groups.
+- The words, order and layout of the rows for a visibility in the remarks, and that a report with none
+  has its usual explanation. Every whole number under 1,000, and every fraction up to 17/17 with or
+  without a whole number up to 16, is compared with how a report reads it. That there's no row before a
+  damaged fraction, a `V` or another unit is checked only by examples.
 - How the minimums that you type are read or refused.
 - The commands and the views, including that a page loses no word of a report or its explanation, and
   that `flagged` shows every flagged group and no others.
