@@ -54,12 +54,17 @@ After its opening messages, that prints:
       A2970          Pressure     altimeter setting 29.70 inches of mercury
 
 ## What's proved
+The proofs cover how a text is read and judged. Fetching it from the clipboard or the terminal, reading
+your commands, and the words and numbers that are printed are only tested.
+
 **The copied text**
 - Text over the limit is refused, and a refused text leaves the earlier reports and your place in them
   as they were. Text within the limit is accepted if it has a word.
 - Every word of an accepted text is in a report, once and in order, and no word is added. Spaces, line
   breaks and `=` aren't words, and nor are a byte-order mark at the start or zero-width characters
-  that stand alone. The proof starts once the text has been fetched, and stops at the reports' groups.
+  that stand alone.
+- Which report a word goes into is only tested. A report that's taken for part of another's remarks
+  gets no flag, and isn't in `list` or `below`.
 
 **Groups**
 - A report's groups, joined back together, are its text with each run of spaces as one space.
@@ -67,41 +72,41 @@ After its opening messages, that prints:
   follows it, and no other words are joined.
 
 **Rejected groups**
-- Take a rejected group out of a report, and each of the other groups is read just as it was. That
-  leaves out one between a whole number and a fraction, as in `1 # 1/2SM`, which would then be joined.
-- Take one out of an indented line, and the line is divided just as it was between the report above
-  and a new one, wherever the rejected group ended up. That's proved of one line's groups. That
-  nothing else but indents, line ends and `=` decides where a report starts is only tested. So is
-  whether the place is the right one.
+- Take a rejected group out of a report, and each of the other groups is read just as it was. The
+  exception is one between a whole number and a fraction, as in `1 # 1/2SM`, since they'd then be joined.
+- A rejected group in an indented line doesn't change which of the line's other groups continue the
+  report above, and which start a new one.
 
 **Accepted groups**
 - Outside the remarks, no group is accepted unless it has the form of its kind and is within the limits
   that NOTES.md gives for times, winds, visibilities, runways, temperatures and pressures.
-- A weather group is only accepted if all of it is known codes, with no phenomenon twice, none but
-  precipitation sharing the group, and no intensity for weather that has none. The table of codes
-  itself is only tested.
+- A weather group is only accepted if it's all known codes and repeats no phenomenon. Only kinds of
+  precipitation share a group, and only weather that can be light or heavy has `-` or `+`. The table of
+  codes itself is only tested.
 - No accepted group has the form of two kinds, and a code is only taken for the station if it can't
   be read as anything else.
-- Wind, visibility, weather and clouds between a trend and the remarks are labeled as a forecast.
-- These proofs say what can't be accepted. That a sound group is accepted is tested, as below.
+- Wind, visibility, weather and clouds between an accepted trend and the remarks are labeled as a
+  forecast.
+- These proofs say what can't be accepted. That a sound group is accepted is only tested.
 
 **Categories and minimums**
 - The ceiling and the visibility are the lowest that the observation's accepted groups measured, by the
   numbers written in them. A visibility with a direction only counts if none without one was measured.
 - A report is in doubt exactly when NOTES.md says, and has the category that NOTES.md gives. A report in
-  doubt is never called VFR.
-- Cut a report off at an accepted trend group or `RMK`, and its ceiling, visibility and category are the
-  same. That leaves out a corrupt `TEMPO` or `RMK`, and an unknown `INTER`: what follows one is read as
-  ordinary groups, and can change them.
+  doubt is never called VFR. A flag after the temperature or pressure doesn't put a report in doubt.
+- Nothing after an accepted trend group or `RMK` changes the ceiling, visibility or category. What
+  follows a corrupt `TEMPO` or `RMK`, or an unknown `INTER`, is read as if it were observed, and can
+  change them.
 - `below` finds just the reports that are under the minimums, and then just the others in doubt, once
-  each and in order. Its page has a line for every one of them. The proof starts once the minimums have
-  been read, and leaves out what a line says and which heading it's under.
+  each and in order. Its page has a line for every one of them. Which heading a line is under is only
+  tested.
 
 **Visibility in the remarks**
 - A visibility is only taken from `TWR VIS` or `SFC VIS` in the remarks and the one group after it, as
   written. That group has the form of a visibility in miles, with or without `SM`, and is at most 15.
-- A whole number with no `SM` is never taken if the next word is a fraction that reports use.
-- These proofs say what can't be taken. Finding each sound one, and its row, are only tested.
+- A whole number with no `SM` is never taken if the next word is an undamaged fraction, such as `1/2`.
+  That doesn't prove that the distance is always whole: `TWR VIS 1 ½` is shown as 1 mile.
+- That each sound one is found, and that its row gives the right place and distance, is only tested.
 
 No index, slice or sum in this program's own code goes out of range.
 
