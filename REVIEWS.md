@@ -48,3 +48,53 @@ These follow NOTES.md, but could hurt a user. The worst is first.
   it out.
 - **A forecast after a damaged trend is shown as observed.** In `… TEMP0 1/2SM FG`, the rows for `1/2SM`
   and `FG` don't say `forecast`. The report is in doubt, though.
+
+## 2027-01-07, at 66a148c
+A second look at the same code, so the findings above still stand. `…` is as above. "As keys" means
+without the bracketed-paste marks, as plain `tmux paste-buffer` sends a paste after you type `paste`.
+
+**Tried:** pastes as keys of up to 999,950 bytes, at several speeds, compared with the same text from a
+pipe; odd bytes as keys, as a bracketed paste and with `TERM=dumb`; 20 MB at a terminal and 300 MB from a
+pipe; typing ahead, Ctrl-C, Ctrl-D and Ctrl-Z in a paste; tiny terminals and redirected output; a missing
+pager, and quitting one early; Tab among 70,000 stations; a clipboard program that fails, dies, hangs or
+never stops; the program piped into itself; and about 35 reports with rare or damaged groups. Nothing
+panicked, and no printable text was lost. The longest paste as keys took 26 s.
+
+### Bugs, worst first
+Both need a paste that arrives as keys. The same bytes are read rightly as a bracketed paste, and with
+`TERM=dumb`.
+1. **Three kinds of line end are dropped, and a report vanishes.** Paste `… RMK AO2`, a vertical tab (a
+   word processor's line break) and `KDEN 071253Z 00000KT 1/4SM FG VV002 M06/M06 A3011` as keys. Then type
+   `.` and `below 1000 3SM`.
+   - Right: two reports, with KDEN below. NOTES.md says that a line ends at a vertical tab, a form feed
+     or U+0085, and rule 1 says that nothing is lost or changed.
+   - Did: `Read 1 report, with 0 flagged groups.` and `No report is below that.` KJFK's remarks read
+     `AO2KDEN 071253Z` and so on. A form feed and U+0085 do the same.
+2. **A byte that isn't UTF-8 is dropped, and the damaged group is accepted.** Paste
+   `KJFK 071251Z 27010KT 2\xbdSM \x96RA OVC040 18/12 A2992` as keys. That's `2½SM –RA` from a file in
+   Windows-1252.
+   - Right: two flagged groups, and a report in doubt. NOTES.md says that such a byte is replaced by
+     U+FFFD, and rule 5 that a corrupt group is never guessed at.
+   - Did: `2 statute miles` and `moderate rain`, with no flag and no doubt. The report's text is shown as
+     `2SM RA`. Likewise `RMK TWR VIS 1\xbd` gets a row for 1 statute mile.
+
+### For the owner to decide
+These could hurt a user. The worst is first.
+- **A report can become the forecast of the one before it.** On one line with no `=`,
+  `EGLL 071250Z 27010KT 9999 FEW030 18/12 Q1013 NOSIG LFPG 071230Z 00000KT 0100 FG VV001 01/01 Q1013` is
+  one VFR report, with just `LFPG` flagged. Its fog is labeled as EGLL's forecast, and `below 1000 3SM`
+  leaves it out.
+- **A low visibility in one direction isn't found by `below`.**
+  `EHAM 071225Z 27005KT 9999 0400N R18C/0300 BCFG FEW030 05/05 Q1013` is VFR with no doubt, and
+  `below 1000 3SM` leaves it out, though the runway's range is 300 meters too.
+- **A clipped `METAR` is taken for the station.** A selection that misses its first letter gives
+  `ETAR KDEN 071253Z`, which is listed as ETAR's report, with `KDEN` flagged. `goto KDEN` says that no
+  report is from there.
+- **Groups that contradict each other aren't flagged.**
+  `KJFK 071251Z 27010KT 09040G60KT 10SM CLR 18/12 M10/M12 A2992 Q0950` is VFR with no flag.
+- **Without `less` or a `PAGER`, nothing can be seen at a terminal.** Even a two-line `list` prints only
+  `The pager failed: the pager didn't start`. Nothing says that an empty `PAGER` gets around it.
+- **A `.` line in the middle of a paste ends it,** as keys or with `TERM=dumb`, though NOTES.md says that
+  at a terminal it doesn't. The later reports are each answered with `There's no such command`.
+- **With `TERM=dumb`, Ctrl-D ends the program as well as the paste,** so the reports that were just read
+  can't be looked at. At an xterm it ends only the paste.
