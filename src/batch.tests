@@ -1,4 +1,5 @@
 import ./group { Group }
+import ./helpers { clear_day, denver }
 
 fn texts(copied: Str) -> List<Text> { parse(copied).map(report => report.text()) }
 
@@ -65,6 +66,32 @@ test "a stray code doesn't hide the heading after it" {
 test "a remark before the maintenance sign isn't taken for a station" {
   expect texts("KBOS 121254Z RMK AO2\n  T01830122 TSNO $")
     == ["KBOS 121254Z RMK AO2 T01830122 TSNO $"]
+}
+
+test "a report in the middle of a line starts at its code, or at the type that leads it" {
+  (ending, second) = each(
+    ("NOSIG", denver),
+    ("RMK TSNO", denver),
+    ("RMK TSNO", "SPECI KDEN 071253Z AUTO 00000KT 1/4SM FG VV002 M06/M06 A3011"),
+    ("RMK SPECI TSNO", denver),
+    ("RMK AO2", "METAR COR {denver}"),
+    ("RMK AO2 COR", denver),
+  )
+  expect texts("{clear_day} {ending} {second}") == ["{clear_day} {ending}", second]
+}
+
+test "a rejected word in the heading of such a report is all that's flagged" {
+  second = "KDEN # 071253Z 00000KT 1/4SM FG VV002 M06/M06 A3011"
+  copied = "{clear_day} {second}"
+  expect texts(copied) == [clear_day, second]
+  expect parse(copied).flat_map(report => report.flagged_groups()).map(group => group.text) == ["#"]
+}
+
+test "remarks without a code, a sound time and a sound wind start no report" {
+  remarks =
+    each("LAST OBS NEXT 081400Z SLP132", "WIND 1400FT 21020KT", "AO2 KDEN 07125Z 0000KT 1/4SM FG")
+  text = "{clear_day} RMK {remarks}"
+  expect parse(text) == [Report.parse(text)]
 }
 
 // Reports as stations issue them, each as its heading and the rest.

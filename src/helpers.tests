@@ -18,6 +18,9 @@ pub fn verdict(text: Str) -> Text {
   if reading is :rejected(problem) { problem.label() } else { describe(reading) }
 }
 
+pub const clear_day = "KJFK 071251Z 27010KT 10SM CLR 18/12 A2992"
+pub const denver = "KDEN 071253Z 00000KT 1/4SM FG VV002 M06/M06 A3011"
+
 pub const five_reports = """
   KORD 071251Z 27012KT 10SM FEW250 M11/M18 A3034
   KJFK 071251Z 04018KT 1 1/2SM -SN BKN008 OVC015 M02/M03 A2971

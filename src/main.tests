@@ -2,7 +2,7 @@
 import exec { Script }
 import extra/tui
 import server/scenarios { CommandResult, HostProcess, becomes_true, run_command, start_command }
-import ./helpers { five_reports }
+import ./helpers { clear_day, denver, five_reports }
 
 with scenarios
 
@@ -228,5 +228,36 @@ test "at a terminal that sends a paste as keys, a tab is still a space" {
     program = start_command("PAGER=", has_terminal: true)
     press(program, "paste\r", "paste>")
     press(program, "KJFK 1\t1/2SM\r\tBR\r.\r", "Read 1 report, with 0 flagged")
+  })
+}
+
+test "a report that follows another on its line is listed, and found by below" {
+  with_desktop(() => {
+    copy_text("{clear_day} {each("RMK AO2 ", "")}{denver}")
+    expect run_command("", input: "list\nbelow 1000 3SM\n").stdout == """
+      Read 2 reports, with 0 flagged groups.
+      Type help to see the commands.
+      1  KJFK  071251Z  VFR            -          10SM
+      2  KDEN  071253Z  LIFR           200 ft     1/4SM
+      Below:
+      2  KDEN  071253Z  LIFR           200 ft     1/4SM
+
+      """
+  })
+}
+
+test "a report that follows a trend isn't taken for its forecast" {
+  with_desktop(() => {
+    copy_text(
+      "EGLL 071250Z 27010KT 9999 FEW030 18/12 Q1013 NOSIG "
+        + "LFPG 071230Z 00000KT 0100 FG VV001 01/01 Q1013"
+    )
+    expect run_command("", input: "list\n").stdout == """
+      Read 2 reports, with 0 flagged groups.
+      Type help to see the commands.
+      1  EGLL  071250Z  VFR            -          9999
+      2  LFPG  071230Z  LIFR           100 ft     0100
+
+      """
   })
 }

@@ -1,4 +1,5 @@
 import ./batch
+import ./helpers { clear_day }
 
 const sample = """
   KJFK 121251Z 27015G25KT  1 1/2SM RMK AO2 SLP132
@@ -116,8 +117,6 @@ test "an explanation gives each reason for doubt" {
   )
   expect lines_under(groups).cut('\n').1 == "In doubt: {reason}"
 }
-
-const clear_day = "KJFK 071251Z 27010KT 10SM CLR 18/12 A2992"
 
 fn page_of(report: Str) -> Text { explanation(batch.parse(report), 0) }
 
