@@ -127,6 +127,29 @@ test "a report is read the same wherever it's wrapped after its heading" {
   }
 }
 
+test "reports that are run together are read as if each had a line, wherever one is cut short" {
+  (heading, rest) = each(issued)
+  parts = rest.words().list()
+  others = issued.filter(((_, body)) => body != "NIL").map(((start, body)) => "{start} {body}")
+  for end in 0..=parts.size {
+    first = "{heading} {parts[..end].join(" ")}"
+    for second in others {
+      for third in others {
+        expect parse("{first} {second} {third}") == parse("{first}\n{second}\n{third}")
+      }
+    }
+  }
+}
+
+test "a report that follows another on its line can be wrapped anywhere after its code" {
+  first = "{clear_day}{each("", " NOSIG", " RMK AO2")}"
+  parts = denver.words().list()
+  for at in 1..parts.size - 1 {
+    wrapped = "{first} {parts[..at].join(" ")}\n  {parts[at..parts.size - 1].join(" ")}\n  A3011"
+    expect texts(wrapped) == [first, denver]
+  }
+}
+
 // One of each sort of group that bears on where a report starts.
 table Sample | text: Str {
   metar      | "METAR"
@@ -137,6 +160,7 @@ table Sample | text: Str {
   wind       | "27010KT"
   mist       | "BR"
   automated  | "AUTO"
+  missing    | "NIL"
   remarks    | "RMK"
   sign       | "$"
   bad_time   | "991253Z"
@@ -160,9 +184,16 @@ fn written(lines: [Line]) -> Text {
 fn model_reports(lines: [Line]) -> List<List<Sample>> {
   var reports = List<List<Sample>>(), first_indent: Int? = none
   for line in lines {
-    is_indented = first_indent is some(first) and line.indent > first
+    start = if not (first_indent is some(first) and line.indent > first) {
+      0
+    } else if model_is_wrapped(reports[reports.size - 1], line.groups) {
+      -1
+    } else {
+      model_heading(line.groups) else -1
+    }
+
     for at, group in line.groups {
-      if at == if is_indented { model_heading(line.groups) else -1 } else { 0 } {
+      if at == start {
         reports.push([])
         first_indent = line.indent
       }
@@ -173,16 +204,52 @@ fn model_reports(lines: [Line]) -> List<List<Sample>> {
     if line.has_end or line.groups.is_empty() { first_indent = none }
   }
 
-  reports
+  reports.flat_map(report => model_divided(report))
 }
 
 fn model_heading(groups: [Sample]) -> Int? {
   for at, group in groups {
-    if group == :time or (group is :automated | :wind and groups[..at].has(:code)) { return 0 }
-    if group is :automated | :wind | :mist | :remarks | :sign { return groups[..at].find(:metar) }
+    is_status_or_wind = group is :automated | :missing | :wind
+    if group == :time or (is_status_or_wind and groups[..at].has(:code)) { return 0 }
+    if is_status_or_wind or group is :mist | :remarks | :sign { return groups[..at].find(:metar) }
   }
 
   groups.find(:metar)
+}
+
+fn model_is_wrapped(above: [Sample], line: [Sample]) -> Bool {
+  code = above.find_last_where(group => group is :code | :time) else return false
+  model_has_body(above[..code]) and model_is_sound_heading(above[code..] + line)
+}
+
+fn model_divided(groups: [Sample]) -> List<List<Sample>> {
+  for code in 0..groups.size {
+    if not (model_has_body(groups[..code]) and model_is_sound_heading(groups[code..])) { continue }
+    var start = code
+    for at in reverse 0..code {
+      if groups[at] == :metar and model_has_body(groups[..at]) { start = at }
+      is_stray_code = groups[at] == :code and not groups[..at].has(:remarks)
+      if not is_stray_code and groups[at] is not :corrected | :weather | :bad_time { break }
+    }
+
+    return [copy groups[..start]] + model_divided(groups[start..])
+  }
+
+  [groups]
+}
+
+// TSRA is only accepted once the station has been.
+fn model_has_body(groups: [Sample]) -> Bool {
+  groups.any(group => group is not :metar | :corrected | :code | :weather | :bad_time)
+    or (groups.find(:code) is some(station) and groups[station..].has(:weather))
+}
+
+fn model_is_sound_heading(groups: [Sample]) -> Bool {
+  kept =
+    groups.filter(group => group is not :metar | :corrected | :automated | :weather | :bad_time)
+  groups[0] == :code
+    and kept.get(1) == :time
+    and kept[2..].first_where(group => group != :code) == :wind
 }
 
 fn model_texts(lines: [Line]) -> List<Text> {
@@ -246,6 +313,34 @@ test "no rejected group moves or changes another, in any indented line of up to 
 
 test "no rejected group moves or changes another, in any layout" (lines: List<Line>) {
   expect_no_rejected_group_matters(lines)
+}
+
+// A sound heading with any two groups put into it, behind each sort of report, on one line and
+// wrapped at each place.
+fn for_each_run_on(check: fn([Line])) {
+  before: List<Sample> = [:code, each(Sample.bad_time, Sample.mist, Sample.remarks)]
+  one = each(Sample.all)
+  heading: List<Sample> = [:metar, :code, :time, :wind]
+  for other in Sample.all {
+    for first in 0..heading.size {
+      for second in first..heading.size {
+        groups = heading[..first] + [one] + heading[first..second] + [other] + heading[second..]
+        for at in 0..=groups.size {
+          var lines: List<Line> = [Line { indent: 0, groups: before + groups[..at] }]
+          if at < groups.size { lines.push(Line { indent: 1, groups: groups[at..] }) }
+          check(lines + [Line { indent: 1, groups: [:weather] }])
+        }
+      }
+    }
+  }
+}
+
+test "a heading in the middle of a report is found where the model says" {
+  for_each_run_on(lines => { expect texts(written(lines)) == model_texts(lines) })
+}
+
+test "no rejected group moves or changes another, around a heading in the middle of a report" {
+  for_each_run_on(lines => expect_no_rejected_group_matters(lines))
 }
 
 test "a web page's spaces and a byte-order mark" {
