@@ -7,6 +7,10 @@
   that rule, so it stands until the owner makes an exception for the remarks.
 - **Is `TWR VIS P15` over 15 miles?** It's taken to be, since `P` is just over its number, and gets no
   row.
+- **Where does the report start in `… A2992 METAR ABCD KDEN 071253Z 00000KT`?** At `METAR`, so it's
+  ABCD's report, with `KDEN` flagged. Starting at `KDEN` would leave `ABCD` rejected, and deciding how
+  the groups around it are read, against rule 3. In the remarks nothing is rejected, so there it starts
+  at `KDEN`.
 
 ## Rules that must always hold
 1. Nothing in my report is lost or changed: its groups, joined back together, are its text with each
@@ -24,6 +28,7 @@
 9. Working out a category changes nothing about how a group is read, and doubt flags no group.
 10. A visibility in the remarks is spelled out whole and right, or not at all.
 11. A report with no row for a visibility in its remarks is explained as if none had been looked for.
+12. A report with a sound station, time and wind is never hidden in another's remarks or trend.
 
 ## Other rules
 ### Reading reports
@@ -48,6 +53,16 @@
   passed, and the groups before that stay with the report above.
 - An indented line that looks like a heading starts a report even in the remarks, as it does after a
   wrap just before `WIND 2600FT 21020KT`, `NEXT 121400Z` or `121400Z`.
+- Once a report has an accepted group other than `METAR`, `SPECI`, a correction or its station, a new
+  one starts wherever a station code, a sound time and a sound wind follow in that order, even in the
+  remarks or a trend. `AUTO`, corrections and words that a heading would reject may come between them.
+  Those include a `METAR` or `SPECI` after the code, and another code after the time. Any accepted wind
+  group will do, even `/////KT` or `240V300`.
+- That report starts at the code nearest before the time, or at the nearest `METAR` or `SPECI` before
+  the code if only corrections and rejected words are between the two. Lines continue it as they would
+  the report that it follows.
+- An indented line with a heading of its own is a new report from its first word, even if that's a
+  stray code. But a line that has the time and wind for a code in the report above continues from it.
 - The station is the first four-character code in a report, if no accepted group but `METAR`, `SPECI`
   or a correction comes before it. One that's also valid weather or visibility, such as `TSRA` or
   `P6SM`, is ambiguous.

@@ -27,6 +27,10 @@ it seems. Its category is then `unknown`, `MVFR or worse`, `IFR or worse` or `LI
 says why. NOTES.md has the exact rules. `below` takes 0 to 5000 feet, and miles or meters as a report
 writes them, such as `1 1/2SM` or `0800`.
 
+Reports that are run together on one line are told apart wherever a station code, a sound time and a
+sound wind follow one another, even in remarks or a trend. A report with a damaged heading can still be
+missed: it's then read as part of the one before, and in the remarks it gets no flag.
+
 In the remarks, `TWR VIS 1/2` or `SFC VIS 2SM` gets a row at the end of the explanation, if it's a sound
 distance of up to 15 miles. It doesn't change the category. A whole number and a fraction need their
 `SM`, so `TWR VIS 1 1/2` gets no row, and has to be read from the remarks, which are shown in full.
@@ -123,9 +127,10 @@ No index, slice or sum in this program's own code goes out of range.
   The expected answers come from NOTES.md and from knowledge of the code forms. No other decoder was
   compared. The reason that's given for a malformed group is checked only by examples.
 - Where one report ends and the next begins, against a plain model, on generated layouts and every
-  indented line of up to four sample groups. Each rejected group is also taken out of those, to see
-  that no other group moves or changes. Five whole reports are read the same wherever they're wrapped
-  after the heading, with each kind of line end.
+  indented line of up to four sample groups, and on a heading in the middle of a report with any two
+  put into it. Each rejected group is also taken out of those, to see that no other group moves or
+  changes. Five whole reports are read the same wherever they're wrapped after the heading, with each
+  kind of line end, and when others are run on to them at any word.
 - That the clipboard and `paste` hand over the whole text or refuse it, at the limit and just past it.
   Generated text is compared byte for byte, from a pipe and from a terminal.
 - That the first of two equal visibilities is shown, and which reason is given for doubt. The category,

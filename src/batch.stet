@@ -1,6 +1,7 @@
 // Splits a block of copied text into reports.
 import ./continuation
 import ./report { Report }
+import ./run_on
 import ./tokens
 import ./words
 
@@ -17,14 +18,13 @@ pub fn parse(copied: Str) -> List<Report> {
 
   if copied.size > max_bytes { fail TooLong {} }
   texts = report_texts(with_plain_line_ends(with_plain_spaces(copied.trim_prefix("\u{feff}"))))
-  reports = texts.map(text => Report.parse(text))
-  prove every at, text in texts { report_words(reports[at]) == words.of(text) } by {
-    words.of_respaced(text)
-    words.of_joined(reports[at].groups.map(group => group.text))
-  }
+  texts.flat_map(text => reports_in(text))
+}
 
-  proof flat_map_same(reports, report => report_words(report), texts, text => words.of(text))
-  reports
+fn reports_in(text: Str) -> List<Report> {
+  claim words_in(result) == words.of(text)
+
+  run_on.divide(Report.parse(text))
 }
 
 // Text from a web page may have no-break spaces, and a word processor has line breaks of its own.
@@ -104,7 +104,11 @@ fn continue_report(edit texts: List<Text>, line: Str) -> Bool {
   claim not texts.is_empty()
 
   groups = tokens.split(line)
-  carried = continuation.carried_over(groups)
+  var carried = continuation.carried_over(groups)
+  if carried == 0 and run_on.finishes_heading(divide_last(edit texts), line) {
+    carried = groups.size
+  }
+
   above = groups[..carried].join(" ")
   below = groups[carried..].join(" ")
   prove words.of(above) + words.of(below) == words.of(line) by {
@@ -123,6 +127,18 @@ fn continue_report(edit texts: List<Text>, line: Str) -> Bool {
   prove words_of_all(texts) == words_of_all(old texts) + words.of(above)
   if carried < groups.size { texts.push(below) }
   carried < groups.size
+}
+
+// Gives each report in the last text a text of its own, so that later lines don't read it again.
+// Returns the last of them.
+fn divide_last(edit texts: List<Text>) -> Report {
+  require not texts.is_empty()
+  claim words_of_all(texts) == words_of_all(old texts)
+  claim not texts.is_empty()
+
+  reports = reports_in(texts.remove(texts.size - 1))
+  texts.append(reports.map(report => report.text()))
+  reports[reports.size - 1]
 }
 
 // The words of a copied text, which any kind of space divides. A byte-order mark isn't part of it.

@@ -6,7 +6,7 @@ import ./report { Report }
 
 // What a group says about a heading. Each group is judged by itself, since one that's rejected in
 // the report above, such as a stray code, mustn't hide a heading that comes after it.
-type Clue = nothing | report_type | station | time | status_or_wind | other
+pub type Clue = nothing | report_type | station | time | automated | missing | wind | other
 
 // Returns how many of the line's groups belong to the report above. The rest start a new one.
 pub fn carried_over(line: [Text]) -> Size {
@@ -15,23 +15,24 @@ pub fn carried_over(line: [Text]) -> Size {
   claim result == carried(line.map(text => clue(text)))
 
   clues = line.map(text => clue(text))
-  end = clues.find_where(each => each is :time | :status_or_wind | :other) else clues.size
+  end = clues.find_where(each => each is not :nothing | :report_type | :station) else clues.size
   has_heading = match clues.get(end) {
     some(:time) => true
-    some(:status_or_wind) => clues[..end].has(:station)
+    some(:automated | :missing | :wind) => clues[..end].has(:station)
     else => false
   }
 
   if has_heading { 0 } else { clues[..end].find(:report_type) else line.size }
 }
 
-fn clue(text: Str) -> Clue {
+pub fn clue(text: Str) -> Clue {
   match decode.read_group(text, :heading) {
     :rejected(_) | :accepted(:correction, _) => :nothing
     :accepted(:report_type, _) => :report_type
     :accepted(:station, _) => :station
     :accepted(:time, _) => :time
-    :accepted(:status | :wind, _) => :status_or_wind
+    :accepted(:status, _) => if text == "AUTO" { :automated } else { :missing }
+    :accepted(:wind, _) => :wind
     :accepted(_, _) => :other
   }
 }
@@ -69,13 +70,14 @@ pub proof fn rejected_below_moves_no_other(line: [Text], at: Size, below: Report
   rejected_late(below, at - start)
 }
 
-spec fn decides(clue: Clue) -> Bool { clue is :time | :status_or_wind | :other }
+spec fn decides(clue: Clue) -> Bool { clue is :time | :automated | :missing | :wind | :other }
 
 // The claims' own account of where a line is divided.
 spec fn carried(clues: [Clue]) -> Int {
   end = clues.find_where(each => decides(each)) else clues.size
   if end < clues.size
-      and (clues[end] == :time or (clues[end] == :status_or_wind and clues[..end].has(:station))) {
+      and (clues[end] == :time
+        or (clues[end] is :automated | :missing | :wind and clues[..end].has(:station))) {
     0
   } else {
     clues[..end].find(:report_type) else clues.size

@@ -24,6 +24,14 @@ pub fn Report.parse(text: Str) -> Report {
   Report { groups: read_groups(tokens.split(text)) }
 }
 
+// Reads some of the groups afresh, as a report of their own.
+pub fn Report.part(self, start: Size, end: Size) -> Report {
+  require start <= end <= @groups.size
+  claim result.groups.map(group => group.text) == @groups[start..end].map(group => group.text)
+
+  Report { groups: read_groups(@groups[start..end].map(group => group.text)) }
+}
+
 pub fn Report.text(self) -> Text { @groups.map(group => group.text).join(" ") }
 
 // Returns the first accepted group of this kind.
