@@ -18,13 +18,29 @@ pub fn parse(copied: Str) -> List<Report> {
 
   if copied.size > max_bytes { fail TooLong {} }
   texts = report_texts(with_plain_line_ends(with_plain_spaces(copied.trim_prefix("\u{feff}"))))
-  texts.flat_map(text => reports_in(text))
+  var reports = List<Report>()
+  for at, text in texts {
+    invariant words_in(reports) == words_of_all(texts[..at])
+
+    reports.append(reports_in(text))
+  }
+
+  reports
 }
 
 fn reports_in(text: Str) -> List<Report> {
   claim words_in(result) == words.of(text)
+  claim not result.is_empty()
 
-  run_on.divide(Report.parse(text))
+  whole = Report.parse(text)
+  prove report_words(whole) == words.of(text) by {
+    words.of_respaced(text)
+    words.of_joined(whole.groups.map(group => group.text))
+  }
+
+  reports = run_on.divide(whole)
+  proof words_of_groups(reports)
+  reports
 }
 
 // Text from a web page may have no-break spaces, and a word processor has line breaks of its own.
@@ -122,7 +138,6 @@ fn continue_report(edit texts: List<Text>, line: Str) -> Bool {
   proof words.around(texts[last], ' ', above)
   prove words_of_all(texts) == words_of_all(texts[..last]) + words.of(texts[last])
   texts[last].add(" {above}")
-  prove texts[..last] == (old texts)[..last]
   prove words_of_all(texts) == words_of_all(texts[..last]) + words.of(texts[last])
   prove words_of_all(texts) == words_of_all(old texts) + words.of(above)
   if carried < groups.size { texts.push(below) }
@@ -137,7 +152,15 @@ fn divide_last(edit texts: List<Text>) -> Report {
   claim not texts.is_empty()
 
   reports = reports_in(texts.remove(texts.size - 1))
-  texts.append(reports.map(report => report.text()))
+  for at, report in reports {
+    invariant words_of_all(texts)
+      == words_of_all((old texts)[..(old texts).size - 1]) + words_in(reports[..at])
+    invariant at == 0 or not texts.is_empty()
+
+    proof words.of_joined(report.groups.map(group => group.text))
+    texts.push(report.text())
+  }
+
   reports[reports.size - 1]
 }
 
@@ -162,3 +185,9 @@ spec fn report_words(report: Report) -> [[u8]] {
 }
 
 spec fn words_of_all(texts: [[u8]]) -> [[u8]] { texts.flat_map(text => words.of(text)) }
+
+proof fn words_of_groups(reports: [Report]) {
+  claim words_in(reports) == words_of_all(reports.flat_map(report => run_on.texts(report.groups)))
+
+  if reports.size > 0 { words_of_groups(reports[..reports.size - 1]) }
+}

@@ -6,12 +6,22 @@ import ./report { Report }
 
 // Starts a new report at each sound heading that comes after this one's own.
 pub fn divide(take whole: Report) -> List<Report> {
+  // Each group is in one report, in order.
+  claim result.flat_map(report => texts(report.groups)) == texts((old whole).groups)
+  claim not result.is_empty()
+
   var reports = List<Report>(), start = 0
   var searched = heading_end(whole.groups) else whole.groups.size
   for time in searched..whole.groups.size {
+    invariant start <= searched <= time
+    invariant reports.flat_map(report => texts(report.groups)) == texts(whole.groups[..start])
+
     code = searched + (station_for(whole.groups[searched..], time - searched) else continue)
     searched = time + 1
     while size_before_heading(whole.part(start, code)) is some(size) {
+      invariant start <= code
+      invariant reports.flat_map(report => texts(report.groups)) == texts(whole.groups[..start])
+
       reports.push(whole.part(start, start + size))
       start += size
     }
@@ -75,3 +85,5 @@ fn size_before_heading(above: Report) -> Size? {
   if last is some(at) and at > end and clue(above.groups[at].text) == :report_type { return at }
   above.groups.size
 }
+
+pub spec fn texts(groups: [Group]) -> [Text] { groups.map(group => group.text) }
