@@ -67,8 +67,9 @@ your commands, and the words and numbers that are printed are only tested.
 - Every word of an accepted text is in a report, once and in order, and no word is added. Spaces, line
   breaks and `=` aren't words, and nor are a byte-order mark at the start or zero-width characters
   that stand alone.
-- Which report a word goes into is only tested. A report that's taken for part of another's remarks
-  gets no flag, and isn't in `list` or `below`.
+- No report has a station code, a time and a wind in its trend or remarks that a heading would accept,
+  in that order and with only the words that NOTES.md allows between them. So a report with such a
+  heading is never hidden there. Beyond that, which report a word goes into is only tested.
 
 **Groups**
 - A report's groups, joined back together, are its text with each run of spaces as one space.

@@ -16,11 +16,17 @@ pub fn parse(copied: Str) -> List<Report> {
   // Every copied word is in a report, once and in order, and the reports have no other words.
   claim if succeeds { words_in(result) == copied_words(copied) }
 
+  // Rule 12: no report is hidden in another's trend or remarks.
+  claim if succeeds {
+    every report in result { not run_on.hides_report(report.groups) }
+  }
+
   if copied.size > max_bytes { fail TooLong {} }
   texts = report_texts(with_plain_line_ends(with_plain_spaces(copied.trim_prefix("\u{feff}"))))
   var reports = List<Report>()
   for at, text in texts {
     invariant words_in(reports) == words_of_all(texts[..at])
+    invariant every report in reports { not run_on.hides_report(report.groups) }
 
     reports.append(reports_in(text))
   }
@@ -31,6 +37,7 @@ pub fn parse(copied: Str) -> List<Report> {
 fn reports_in(text: Str) -> List<Report> {
   claim words_in(result) == words.of(text)
   claim not result.is_empty()
+  claim every report in result { not run_on.hides_report(report.groups) }
 
   whole = Report.parse(text)
   prove report_words(whole) == words.of(text) by {

@@ -1,5 +1,7 @@
 // Finds the reports that follow one another with no line end or "=" between them.
-import ./continuation { clue }
+part proofs/run_on
+
+import ./continuation { Clue, clue }
 import ./group { Group }
 import ./heading
 import ./report { Report }
@@ -10,30 +12,50 @@ pub fn divide(take whole: Report) -> List<Report> {
   claim result.flat_map(report => texts(report.groups)) == texts((old whole).groups)
   claim not result.is_empty()
 
+  // Rule 12: none has a sound heading in its trend or remarks.
+  claim every report in result { not hides_report(report.groups) }
+
+  spec all = clues(whole.groups)
   var reports = List<Report>(), start = 0
-  var searched = heading_end(whole.groups) else whole.groups.size
+  var searched = heading_end(whole) else whole.groups.size
   for time in searched..whole.groups.size {
     invariant start <= searched <= time
+    invariant every report in reports { not hides_report(report.groups) }
+    invariant every earlier in start..time { not is_hidden(all, start, earlier) }
+    invariant (every at in 0..searched { all[at] != :other }) or all[searched - 1] == :time
     invariant reports.flat_map(report => texts(report.groups)) == texts(whole.groups[..start])
 
+    prove clues(whole.groups[searched..]) == all[searched..]
+    proof heading_in_part(all, searched, all.size)
     code = searched + (station_for(whole.groups[searched..], time - searched) else continue)
     searched = time + 1
     while size_before_heading(whole.part(start, code)) is some(size) {
       invariant start <= code
+      invariant every report in reports { not hides_report(report.groups) }
+      invariant every earlier in start..time { not is_hidden(all, start, earlier) }
       invariant reports.flat_map(report => texts(report.groups)) == texts(whole.groups[..start])
 
+      proof part_hides_none(whole, start, start + size, whole.part(start, start + size))
       reports.push(whole.part(start, start + size))
       start += size
     }
+
+    prove every at in start..code {
+      whole.part(start, code).groups[at - start].text == whole.groups[at].text
+    }
+
+    prove every at in start..code { all[at] != :other }
   }
 
-  reports.push(if start == 0 { whole } else { whole.part(start, whole.groups.size) })
+  last = if start == 0 { whole } else { whole.part(start, whole.groups.size) }
+  proof part_hides_none(old whole, start, all.size, last)
+  reports.push(last)
   reports
 }
 
 // Whether the line has the time and wind of a sound heading whose code is in the report above.
 pub fn finishes_heading(above: Report, line: Str) -> Bool {
-  searched = heading_end(above.groups) else return false
+  searched = heading_end(above) else return false
   groups = Report.parse("{above.text()} {line}").groups
   for time in above.groups.size..groups.size {
     if station_for(groups[searched..], time - searched) is some(code) {
@@ -45,14 +67,20 @@ pub fn finishes_heading(above: Report, line: Str) -> Bool {
 }
 
 // Finds the accepted group that ends a report's own heading.
-fn heading_end(groups: [Group]) -> Size? {
-  groups.find_where(group => group.kind() is not none | some(:report_type | :correction | :station))
+fn heading_end(report: Report) -> Size? {
+  claim if result is some(end) { end < report.groups.size }
+  claim every at in 0..(result else report.groups.size) { clue(report.groups[at].text) != :other }
+
+  report.groups.find_where(
+    group => group.kind() is not none | some(:report_type | :correction | :station)
+  )
 }
 
 // If this is the time of a sound heading, returns where its station code is. A type is rejected
 // after the code, and another code after the time, so by rule 3 they're passed over too.
 fn station_for(groups: [Group], time: Size) -> Size? {
   require time < groups.size
+  claim every code in 0..time { (result == code) == is_heading(clues(groups), code, time) }
 
   // The first test saves reading nearly every group a second time.
   if not heading.looks_like_time(groups[time].text) or clue(groups[time].text) != :time {
@@ -73,7 +101,12 @@ fn station_for(groups: [Group], time: Size) -> Size? {
 // Takes the groups before a sound heading's code, and returns how many of them make a report: all
 // but any METAR or SPECI that leads the code. Returns none if they're all part of the heading.
 fn size_before_heading(above: Report) -> Size? {
-  end = try heading_end(above.groups)
+  claim if result is some(size) { size <= above.groups.size }
+  claim if result is none {
+    every group in above.groups { clue(group.text) != :other }
+  }
+
+  end = try heading_end(above)
 
   // By rule 3, a code that's rejected here doesn't come between the type and the station.
   last = above.groups.find_last_where(group => match clue(group.text) {
@@ -87,3 +120,30 @@ fn size_before_heading(above: Report) -> Size? {
 }
 
 pub spec fn texts(groups: [Group]) -> [Text] { groups.map(group => group.text) }
+
+pub spec fn hides_report(groups: [Group]) -> Bool {
+  any time in 0..groups.size { is_hidden(clues(groups), 0, time) }
+}
+
+// Whether a report from `start` has a sound heading with this time, after a group that's no part of
+// a heading. RMK and the trends are such groups.
+spec fn is_hidden(clues: [Clue], start: Int, time: Int) -> Bool {
+  0 <= start and any code in start..time {
+    is_heading(clues, code, time) and any at in start..code { clues[at] == :other }
+  }
+}
+
+spec fn clues(groups: [Group]) -> [Clue] { groups.map(group => clue(group.text)) }
+
+// The claims' own account of a sound heading, with its code and its time at these places.
+spec fn is_heading(clues: [Clue], code: Int, time: Int) -> Bool {
+  0 <= code < time < clues.size
+    and clues[code] == :station
+    and clues[time] == :time
+    and (every at in code + 1..time { clues[at] is :nothing | :report_type | :automated })
+    and any wind in time + 1..clues.size {
+      clues[wind] == :wind and every at in time + 1..wind {
+        clues[at] is :nothing | :report_type | :automated | :station
+      }
+    }
+}
