@@ -261,3 +261,39 @@ test "a report that follows a trend isn't taken for its forecast" {
       """
   })
 }
+
+// Sends the text as tmux does, with no marks around it, and waits for the command's answer.
+fn expect_after_keys(text: [u8], command: Str, answers: [Str]) {
+  with_desktop(() => {
+    program = start_command("PAGER=", has_terminal: true)
+    press(program, "paste\r", "paste>")
+    program.type_bytes(text)
+    program.type_text(".\r{command}\r")
+    for answer in answers {
+      expect becomes_true(1s, () => screen(program).contains(answer))
+    }
+  })
+}
+
+test "in a paste that arrives as keys, CR LF and CR CR LF each end one line" {
+  ending = each("\r\n", "\r\r\n")
+  text = "KDEN 071253Z 00000KT 10SM{ending}     OVC002 M06/M06 A3011{ending}"
+  expect_after_keys(text, "list", [
+    "Read 1 report,",
+    "KDEN  071253Z  LIFR           200 ft     10SM",
+  ])
+}
+
+test "in a paste that arrives as keys, a vertical tab, a form feed or U+0085 ends a line" {
+  text = "{clear_day} RMK AO2{each("\u{b}", "\u{c}", "\u{85}")}{denver}\r"
+  expect_after_keys(text, "show", ["Report 1 of 2: KJFK\n{clear_day} RMK AO2\nVFR"])
+}
+
+test "in a paste that arrives as keys, a byte that isn't UTF-8 becomes U+FFFD" {
+  text = concat(["KJFK 071251Z 27010KT 2", [0xbd], "SM ", [0x96], "RA OVC040 18/12 A2992\r"])
+  expect_after_keys(text, "show", [
+    "unknown: ceiling 4,000 feet, no visibility found",
+    "! 2\u{fffd}SM           CORRUPT",
+    "! \u{fffd}RA            UNKNOWN",
+  ])
+}
