@@ -101,3 +101,78 @@ test "piped text is handed over as it is, or refused by its size" (
     }
   })
 }
+
+// Prints the reports in a block, and then the command after it.
+fn echo_reports() -> u8 {
+  var input = Keyboard.new()
+  {
+    reports = batch.parse(input.read_block(batch.max_bytes) else "abandoned")
+    next = input.read_command(ui.no_completions) else ""
+    Console.print(echoed(reports.map(report => report.text()).join("\n"), next))
+  } catch _ {
+    return 1
+  }
+
+  0
+}
+
+// Each way has to give the reports that the same bytes would on the clipboard.
+fn expect_read_alike(text: [u8]) {
+  reports = batch.parse(text.utf8_lossy()).map(report => report.text())
+  expected = echoed(reports.join("\n"), "list")
+  scenarios.run(echo_reports, autostart: false, () => {
+    piped = start_command("")
+    piped.type_bytes(concat([text, "\n.\nlist\n"]))
+    expect piped.wait_for_exit(1m) == 0 and piped.stdout() == "{expected}\n"
+
+    for keys in [copy text, concat(["\u{1b}[200~", text, "\u{1b}[201~"])] {
+      program = start_command("", has_terminal: true)
+      expect becomes_true(1s, () => program.terminal_output().contains("paste>"))
+      program.type_bytes(concat([keys, "\r.\rlist\r"]))
+      expect program.wait_for_exit(1m) == 0
+      expect program.terminal_output().contains(expected)
+    }
+  })
+}
+
+// Ctrl-C, Ctrl-D and the two codes for Backspace are keys, even in a paste.
+fn is_key(byte: u8) -> Bool { byte is 3 | 4 | 8 | 127 }
+
+test "each byte is read alike as keys, bracketed and piped" {
+  bytes = List.filled_by(256, number => u8(number)).filter(byte => not is_key(byte))
+  start: [u8] = each("", "\u{1b}")  // A terminal sends Alt and a key as Esc and that key.
+  lead: List<u8> = each([], [0xc2], [0xe2, 0x80])
+  expect_read_alike(bytes.flat_map(byte => concat(["KJFK 1", start, lead, [byte], "2SM\r"])))
+}
+
+table Mark  | text: Str {
+  word      | "RA"
+  space     | " "
+  cr        | "\r"
+  lf        | "\n"
+  vertical  | "\u{b}"
+  form_feed | "\u{c}"
+  next_line | "\u{85}"
+  separator | "\u{2028}"
+  escape    | "\u{1b}"
+  color     | "\u{1b}[31m"
+  title     | "\u{1b}]0;"
+}
+
+test "each run of up to four line ends is read alike as keys, bracketed and piped" {
+  ends = [Mark.cr, :lf, :vertical, :next_line].map(mark => "{mark.text}")
+  var runs: List<Text> = [""]
+  for _ in 0..each(1..=4) { runs = runs.flat_map(run => ends.map(end => run + end)) }
+  expect_read_alike(runs.map(run => "KJFK{run} RA=").join(""))
+}
+
+// A byte on its own isn't one that could make a key, or the full stop that ends a paste.
+type Stray = u8 where not is_key(it) and it is not '.' | '[' | 'O'
+type Scrap = mark(Mark) | byte(Stray)
+
+test "any text is read alike as keys, bracketed and piped" (scraps: List<Scrap>) {
+  expect_read_alike(scraps.flat_map(scrap => match scrap {
+    :mark(mark) => copy mark.text.bytes
+    :byte(byte) => [byte]
+  }))
+}

@@ -1,7 +1,7 @@
 #!/usr/bin/env python3
 # Pastes the longest text allowed into a real terminal, and then a longer one, to check that neither
 # the terminal nor the line editor cuts a paste short. Then does the same for long lines, at a
-# terminal with no editor.
+# terminal with no editor. A paste as keys checks that the terminal doesn't change a line end.
 import contextlib, fcntl, os, pty, select, struct, termios, time
 
 LINE = b"KJFK 121251Z 27015KT 1 1/2SM +RA 18/17 A2970 RMK \r"
@@ -53,6 +53,12 @@ with program_at("xterm"):
     press(b"", b"metar>")
     paste(LINE * 20_000, b"Read 20,000 reports, with 0 flagged groups.")
     paste(b"X" + LINE * 20_000, b"longer than 1,000,000 bytes")
+
+    # Linux turns CR into LF whenever the editor lets go of the terminal.
+    press(b"paste\r", b"paste>")
+    wrapped = b"KDEN 071253Z 00000KT 10SM\r\n  OVC002 M06/M06\r\r\n  A3011\r\n"
+    answer = press(wrapped * 2000 + b".\r", b"Read ", b" flagged")
+    assert answer == b"2,000 reports, with 0", answer
 
 
 def answer_to_plain_paste(text):
