@@ -29,6 +29,7 @@
 10. A visibility in the remarks is spelled out whole and right, or not at all.
 11. A report with no row for a visibility in its remarks is explained as if none had been looked for.
 12. A report with a sound station, time and wind is never hidden in another's remarks or trend.
+13. The same reports give the same answers, whether they're pasted as keys, bracketed or piped.
 
 ## Other rules
 ### Reading reports
@@ -131,9 +132,13 @@
 ### Commands
 - The clipboard is read at the start and on `read`, and at no other time. If it's empty, unreadable or
   too long, the earlier reports stay.
-- The limit counts the line end before a paste's full stop. At a terminal, each line end counts as one
-  byte. A byte that isn't UTF-8 is replaced by U+FFFD, and counts as three.
-- At a terminal, a `.` line in the middle of one paste is part of the text, and doesn't end it.
+- The limit counts the line end before a paste's full stop. At a terminal, CR LF and CR CR LF count as
+  one byte, and so does any other line end that arrives as a key. A byte that isn't UTF-8 is replaced
+  by U+FFFD, and counts as three.
+- A `.` line in the middle of a bracketed paste is part of the text, and doesn't end it.
+- At the `paste>` prompt, Backspace (DEL or Ctrl-H), Delete, the arrows, Home and End edit the line.
+  Ctrl-C abandons the paste, and Ctrl-D on an empty line ends it. Any other key or control code, such as
+  Ctrl-U or Ctrl-Z, is text, since it may have been pasted.
 - At a terminal with no line editor, as with `TERM=dumb`, a paste is refused if it has a line of 4,095
   bytes or more, since Linux cuts lines there.
 - After `goto`, the current report is the station's last. `list`, `below`, `show all` and `flagged`

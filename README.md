@@ -39,6 +39,15 @@ Tab completes commands and stations, and Up recalls earlier commands. Explanatio
 in your `PAGER`. On Linux, reading the clipboard needs `wl-paste`, `xclip` or `xsel`. Text longer
 than 1,000,000 bytes is refused.
 
+`paste` reads a text the same way whether it's piped in, or the terminal brackets it, or it arrives as
+keys, as it does from tmux. There are three limits:
+- As keys, Backspace, Ctrl-C, Ctrl-D and the codes of the cursor keys are obeyed, since they can't be
+  told from typing. Wait for the `paste>` prompt, as the terminal may change what comes before it.
+- A line that's just `.` ends the paste, unless it's in the middle of a bracketed one.
+- A terminal with no line editor, as with `TERM=dumb`, turns CR into LF before the program sees it. So
+  CR LF and CR CR LF leave blank lines there, which cut a wrapped report in two. It also obeys control
+  codes of its own, such as Ctrl-U.
+
 Commands can be piped in too:
 
     printf 'paste\nKJFK 1 1/2SM BR 18/19 A2970\n.\nshow\n' | tmp/main
@@ -134,6 +143,8 @@ No index, slice or sum in this program's own code goes out of range.
   kind of line end, and when others are run on to them at any word.
 - That the clipboard and `paste` hand over the whole text or refuse it, at the limit and just past it.
   Generated text is compared byte for byte, from a pipe and from a terminal.
+- That a text gives the same reports as keys, bracketed and piped, for each byte that isn't a key, each
+  run of up to four line ends, and generated text.
 - That the first of two equal visibilities is shown, and which reason is given for doubt. The category,
   ceiling and visibility are also compared with a plain model, on every report of four sample groups.
 - The words, order and layout of the rows for a visibility in the remarks, and that a report with none

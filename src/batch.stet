@@ -58,14 +58,19 @@ fn with_plain_spaces(copied: Str) -> Text {
   for char in copied.chars {
     invariant plain.bytes + spaced(_rest.chars.remaining()) == spaced(copied.chars.remaining())
 
-    plain.push_char(match char {
-      '\n' | '\r' => char
-      '\u{b}' | '\u{c}' | '\u{85}' | '\u{2028}' | '\u{2029}' => '\n'
-      else => if char.is_space() { ' ' } else { char }
-    })
+    match char {
+      '\n' | '\r' => plain.push_char(char)
+      // The space keeps a CR before it from making a CR LF.
+      _ if is_line_end(char) => plain.add(" \n")
+      else => plain.push_char(if char.is_space() { ' ' } else { char })
+    }
   }
 
   plain
+}
+
+pub fn is_line_end(char: Char) -> Bool {
+  char is '\n' | '\r' | '\u{b}' | '\u{c}' | '\u{85}' | '\u{2028}' | '\u{2029}'
 }
 
 // Text from a terminal may end its lines in CR, and a weather bulletin ends them in CR CR LF.
@@ -179,7 +184,7 @@ pub spec fn copied_words(copied: Str) -> [[u8]] {
 spec fn spaced(chars: [Char]) -> [u8] { chars.flat_map(char => plain_form(char)) }
 
 spec fn plain_form(char: Char) -> [u8] {
-  if Int(char) is 11 | 12 | 0x85 | 0x2028 | 0x2029 { return "\n" }
+  if Int(char) is 11 | 12 | 0x85 | 0x2028 | 0x2029 { return " \n" }
   if char is '\n' | '\r' or not char.is_space() { "{char}" } else { " " }
 }
 

@@ -29,6 +29,10 @@ test "a bulletin's CR CR LF is one line end" {
   expect texts("KJFK 1\r\r\n     1/2SM BR=\r\r\n") == ["KJFK 1 1/2SM BR"]
 }
 
+test "a CR and a line end other than LF are two, with a blank line between" {
+  expect texts("KJFK\r{each("\u{b}", "\u{c}", "\u{85}", "\u{2028}")} BR") == ["KJFK", "BR"]
+}
+
 test "a character ends a report if it's a line end or an =, and not otherwise" {
   for number in 0..=0xffff {
     char = Char.of(u32(number)) else continue

@@ -3,9 +3,8 @@ import io
 import screen_io
 import terminal
 import extra/prompt
-import extra/term_ui as ui { Completions }
-import extra/tui
-import ./batch
+import extra/term_ui { Completions }
+import ./paste_editor { PasteEditor }
 
 pub type Keyboard { commands: prompt.Input, plain: io.Reader }
 
@@ -38,20 +37,39 @@ pub fn Keyboard.read_command(edit self, complete: fn(Str) -> Completions) -> Tex
 // Ctrl-C. Fails if they come to more than `max_bytes`, or the terminal may have cut one short, but
 // only once they've ended, so that the rest of the paste isn't taken for commands.
 pub fn Keyboard.read_block(edit self, max_bytes: Int) -> Text? {
+  typed = at_terminal(screen => with screen_io.ScreenIo = screen {
+    var editor = PasteEditor.open()
+    block = gather(max_bytes, false, () => editor.read())
+    editor.close()
+    block
+  })
+
+  may_cut_lines = Terminal.is_terminal(:input)
+  match typed else gather(max_bytes, may_cut_lines, () => read_pasted_line(edit @plain)) {
+    :text(block) => block
+    :refused(reason) => fail reason
+    :abandoned => none
+  }
+}
+
+type Block = text(Text) | refused(BlockError) | abandoned
+
+// At a terminal, one entry may be many lines that were pasted together.
+fn gather<E>(
+  max_bytes: Int,
+  may_cut_lines: Bool,
+  next: fn() -> prompt.LineResult fails E,
+) -> Block {
   var block = ""
   var refusal: BlockError? = none
   loop {
-    // At a terminal, one entry may be many lines that were pasted together.
-    typed = at_terminal(screen => with screen_io.ScreenIo = screen { edit_pasted() })
-    entry = match typed else read_pasted_line(edit @plain) {
+    entry = match next() {
       :text(text) => text
-      :interrupted => return none
+      :interrupted => return :abandoned
       :eof => break
     }
 
-    if typed is none and Terminal.is_terminal(:input) and entry.size > max_plain_line_bytes {
-      refusal = :line_cut_short
-    }
+    if may_cut_lines and entry.size > max_plain_line_bytes { refusal = :line_cut_short }
 
     unended = entry.trim_end_chars(line_end)
     is_last = unended == "." or unended.ends_with("\n.")
@@ -60,12 +78,11 @@ pub fn Keyboard.read_block(edit self, max_bytes: Int) -> Text? {
     if is_last { break }
   }
 
-  if refusal is some(reason) { fail reason }
-  block
+  if refusal is some(reason) { :refused(reason) } else { :text(block) }
 }
 
 // Asks at the terminal. Returns none if the input doesn't come from one that has an editor's keys.
-fn at_terminal<E>(ask: fn(terminal.PromptIo) -> prompt.LineResult fails E) -> prompt.LineResult? {
+fn at_terminal<R: Owned, E>(ask: fn(terminal.PromptIo) -> R fails E) -> R? {
   // Without this test, the editor would take over the terminal once piped commands ran out.
   if not Terminal.is_terminal(:input) { return none }
   terminal.prompt(screen => ask(screen)) catch terminal.NoTerminal(_) { none }
@@ -77,37 +94,4 @@ fn read_pasted_line(edit plain: io.Reader) -> prompt.LineResult {
   line = plain.read_until('\n') else return :eof
   has_line_feed = plain.position() > start + line.size
   :text(line.utf8_lossy() + if has_line_feed { "\n" } else { "" })
-}
-
-const paste_label = "paste> "
-
-// Reads up to Enter, which ends the line. A prompt.Input would drop tabs, and the line break at the
-// end of a short paste.
-fn edit_pasted() -> prompt.LineResult {
-  var editor = tui.Editor.new([]), entry = prompt.LineResult.interrupted
-  _ = ui.run_without_undo(ui.Options { leaves_type_ahead: true }, (edit provider) => {
-    with ui.View = edit provider {
-      ui.intercept_keys(event => match event {
-        :paste(text) => editor.handle_event(:paste(batch.with_plain_line_ends(text)))
-        :key(:tab, :plain) => editor.handle_event(:paste("\t"))
-        else => false
-      })
-
-      ui.row(() => {
-        ui.label(paste_label)
-        if ui.command_input("pasted", edit editor) {
-          entry = :text(editor.text() + "\n")
-          ui.print(paste_label + editor.text())
-          ui.quit()
-        }
-      })
-
-      if editor.text().is_empty() and ui.is_pressed(:char('d'), mods: :ctrl) {
-        entry = :eof
-        ui.quit()
-      }
-    }
-  })
-
-  entry
 }

@@ -1,5 +1,6 @@
 import codec
 import server/scenarios { HostProcess, becomes_true, run_command, start_command }
+import ./batch
 
 with scenarios
 
@@ -10,7 +11,7 @@ fn echo() -> u8 {
   var input = Keyboard.new()
   {
     block = input.read_block(limit) catch BlockError(_) { "too long" }
-    next = input.read_command(ui.no_completions) else ""
+    next = input.read_command(term_ui.no_completions) else ""
     Console.print(echoed(block else "abandoned", next.trim()))
   } catch _ {
     return 1
@@ -76,6 +77,31 @@ test "at a terminal, a paste's line ends become LF, and it can be edited" {
   expect_at_terminal("{pasted}\u{7f}\r.\rlist\r", echoed("1\n 1/2SM\n", "list"))
 }
 
+test "Backspace and the cursor keys edit a paste that arrives as keys" {
+  keys =
+    each("BRX\u{7f}", "BRé\u{8}", "R\u{1b}[DB", "XBR\u{1b}[H\u{1b}[3~", "BXR\u{1b}OD\u{1b}OD\u{4}")
+  expect_at_terminal("{keys}\r.\rlist\r", echoed("BR\n", "list"))
+}
+
+test "Ctrl-C abandons a paste, even after half an escape sequence" {
+  before = each("", "\r\r", "\u{1b}", "\u{1b}[3", "\u{1b}]0;")
+  expect_at_terminal("BR{before}\u{3}list\r", echoed("abandoned", "list"))
+}
+
+test "as keys, each line end counts as one byte towards the limit" {
+  ending = each("\r", "\n", "\r\n", "\r\r\n", "\u{85}")
+  last = each(".\r", "\u{4}")
+  line = "X".repeat(limit - 2)
+  expect_at_terminal("{line}{ending}{ending}{last}list\r", echoed("{line}\n\n", "list"))
+  expect_at_terminal("X{line}{ending}{ending}{last}list\r", echoed("too long", "list"))
+}
+
+test "no control code that arrives as a key is echoed to the terminal" {
+  control = each("\u{1b}]0;", "\u{7}", "\u{9b}", "\u{202e}", "\u{0}")
+  output = output_at_terminal("RA{control}BR\r.\rlist\r")
+  expect output.contains(echoed("RA{control}BR\n", "list")) and not output.contains(control)
+}
+
 test "no pasted control code is echoed to the terminal" {
   control = each("\u{1b}]0;", "\u{7}", "\u{9b}", "\u{202e}", "\u{0}", "\u{3}")
   output = output_at_terminal("{marked("RA{control}BR")}\r.\rlist\r")
@@ -107,7 +133,7 @@ fn echo_reports() -> u8 {
   var input = Keyboard.new()
   {
     reports = batch.parse(input.read_block(batch.max_bytes) else "abandoned")
-    next = input.read_command(ui.no_completions) else ""
+    next = input.read_command(term_ui.no_completions) else ""
     Console.print(echoed(reports.map(report => report.text()).join("\n"), next))
   } catch _ {
     return 1
@@ -163,7 +189,7 @@ test "each run of up to four line ends is read alike as keys, bracketed and pipe
   ends = [Mark.cr, :lf, :vertical, :next_line].map(mark => "{mark.text}")
   var runs: List<Text> = [""]
   for _ in 0..each(1..=4) { runs = runs.flat_map(run => ends.map(end => run + end)) }
-  expect_read_alike(runs.map(run => "KJFK{run} RA=").join(""))
+  expect_read_alike(runs.map(run => "KJFK{run} RA\n").join(""))
 }
 
 // A byte on its own isn't one that could make a key, or the full stop that ends a paste.

@@ -34,7 +34,7 @@ def press(keys, *expected):
             assert time.monotonic() < deadline, f"expected {text}, but got {output[-2000:]}"
             readable, writable, _ = select.select([terminal], [terminal] if keys else [], [], 1)
             if readable:
-                output += os.read(terminal, 1 << 16)
+                output = output[-4096:] + os.read(terminal, 1 << 16)
             if writable:
                 try:
                     keys = keys[os.write(terminal, keys[:4096]):]
