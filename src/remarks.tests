@@ -65,7 +65,20 @@ test "no part of a longer distance is taken for all of it" {
 }
 
 test "the next remark isn't taken for more of the distance" {
-  next = each("10142", "4/021", "8/578", "8/6//", "6////", "933///", "SLP///", "N/A", "VIRGA", "$")
+  next = each(
+    "10142",
+    "4/021",
+    "8/578",
+    "8/6//",
+    "8/2//",
+    "6////",
+    "933///",
+    "SLP///",
+    "SLP231",
+    "N/A",
+    "VIRGA",
+    "$",
+  )
   expect found_in("RMK SFC VIS 2 {next}") == ["SFC VIS 2: at the surface, 2 statute miles"]
   expect found_in("RMK SFC VIS {each("2SM", "1/4")} 1/2").size == 1
 }
@@ -96,4 +109,10 @@ test "every short distance is read as a report reads it, up to 15 miles" {
       expect found_in("RMK {remark}").is_empty()
     }
   }
+}
+
+test "a whole number gets no row before a damaged fraction, a bound that varies or a unit" {
+  distance = each("1 ½", `1 1\2`, "1 I/2SM", "1 I/4V2", "1 VP6", "1 # 1/2", "5 km", "1/2SM VM1")
+  groups = Report.parse("RMK TWR VIS {distance}").groups
+  expect visibilities(groups).is_empty() and not groups.any(group => group.is_flagged())
 }
