@@ -116,3 +116,54 @@ test "a whole number gets no row before a damaged fraction, a bound that varies 
   groups = Report.parse("RMK TWR VIS {distance}").groups
   expect visibilities(groups).is_empty() and not groups.any(group => group.is_flagged())
 }
+
+test "whichever character of a fraction is damaged, the whole number isn't taken for all of it" {
+  fraction = each("1/2", "3/4", "7/8", "5/16", "15/16") + each("", "SM", "V2")
+  for at in 0..fraction.size {
+    for number in 0x21..0x2200 {
+      char = Char.of(u32(number)) else continue
+
+      // Without its slash, a word of capitals and digits is like any other remark.
+      if fraction[at] == '/' and char is 'A'..='Z' | '0'..='9' | '$' { continue }
+      damaged = "{fraction[..at]}{char}{fraction[at + 1..]}"
+      expect not found_in("RMK TWR VIS 1 {damaged}").any(row => row.starts_with("TWR VIS 1:"))
+    }
+  }
+}
+
+// A plain model of the words that NOTES.md says may be more of a distance.
+fn model_continues(distance: Str, word: Str) -> Bool {
+  varies = ["V", "VM", "VP"].any(
+    start => "0123456789".char_list().any(digit => word.starts_with("{start}{digit}"))
+  )
+  if word == "V" or varies { return true }
+  if distance.ends_with("SM") { return false }
+  if word is "M" | "KM" { return true }
+  if distance.has('/') { return false }
+  if not word.trim_chars(code_characters).is_empty() { return true }
+
+  (top, some(bottom)) = word.cut('/') else return false
+  is_snow_or_cloud =
+    top is "4" | "8" and bottom.size == 3 and bottom.trim_chars(figures_or_slash).is_empty()
+  if is_snow_or_cloud or word.ends_with("///") { return false }
+  top.trim_chars(figures).is_empty() or ["2", "4", "8", "16"].any(start => {
+    bottom.strip_prefix(start) is some(rest) and rest == rest.trim_start_chars(figures)
+  })
+}
+
+const figures = ascii_set("0123456789")
+const figures_or_slash = ascii_set("0123456789/")
+const code_characters = ascii_set("ABCDEFGHIJKLMNOPQRSTUVWXYZ0123456789/$")
+
+test "each word of up to five sample characters stops a row just when a plain model says" {
+  distance = each("2", "P2", "1/4", "2SM")
+  var words: List<Text> = [""]
+  for _ in 0..5 {
+    words = words.flat_map(start => "VMK168/½".char_list().map(char => "{start}{char}"))
+    for word in words + ["VP6", "VP", "I/2", "I/4", "I/22", "$"] {
+      has_row =
+        found_in("RMK TWR VIS {distance} {word}").any(row => row.starts_with("TWR VIS {distance}:"))
+      expect has_row == not model_continues(distance, word)
+    }
+  }
+}
