@@ -94,12 +94,16 @@
   `SM`. It may have `M` or `P`. Any other distance gets no row and no flag.
 - So `1 1/2SM` gets a row, and `1 1/2`, which is two groups, gets none.
 - There's no row if the next word may be more of the distance:
-  - `V`, alone or before a digit, as in `1 V 2`
+  - `V` alone, or a word that starts with `V`, `VM` or `VP` and a digit, as in `1 V 2` and `1 VP6`
   - `M` or `KM`, after a distance with no `SM`
-  - a fraction, even a damaged or varying one, after a whole number with no `SM`. That's a word with
-    just digits or nothing before its first slash, or with 2, 4, 8 or 16 after it. A snow depth such as
-    `4/021`, cloud types such as `8/57/` and missing data that ends in `///` aren't fractions.
-- Any other word starts the next remark. So `TWR VIS 1 12` and `TWR VIS 1 # 1/2` are read as 1 mile.
+  - after a whole number with no `SM`, a word with any character but a capital, a digit from 0 to 9, `/`
+    or `$`, as in `1 ½` and `5 km`. A joined group such as `1 1/2SM` is one, as it has a space.
+  - after a whole number with no `SM`, a fraction, even a damaged or varying one. That's a word with
+    just digits or nothing before its first slash, or with 2, 4, 8 or 16 after it and then no digit. A
+    snow depth such as `4/021`, cloud types such as `8/2//` and missing data that ends in `///` aren't
+    fractions.
+- Any other word starts the next remark. So `TWR VIS 1 12` is read as 1 mile, and `TWR VIS 1/2 km` as
+  half a mile.
 
 ### Flight categories
 - The observation is a report's groups before its first accepted temperature, pressure, trend or `RMK`.

@@ -119,7 +119,7 @@ your commands, and the words and numbers that are printed are only tested.
 - A visibility is only taken from `TWR VIS` or `SFC VIS` in the remarks and the one group after it, as
   written. That group has the form of a visibility in miles, with or without `SM`, and is at most 15.
 - A whole number with no `SM` is never taken if the next word is an undamaged fraction, such as `1/2`.
-  That doesn't prove that the distance is always whole: `TWR VIS 1 ½` is shown as 1 mile.
+  That a damaged one, such as `½` or `I/2SM`, stops it too is only tested.
 - That each sound one is found, and that its row gives the right place and distance, is only tested.
 
 No index, slice or sum in this program's own code goes out of range.
@@ -149,8 +149,9 @@ No index, slice or sum in this program's own code goes out of range.
   ceiling and visibility are also compared with a plain model, on every report of four sample groups.
 - The words, order and layout of the rows for a visibility in the remarks, and that a report with none
   has its usual explanation. Every whole number under 1,000, and every fraction up to 17/17 with or
-  without a whole number up to 16, is compared with how a report reads it. That there's no row before a
-  damaged fraction, a `V` or another unit is checked only by examples.
+  without a whole number up to 16, is compared with how a report reads it. Which next words stop a row is
+  compared with a plain model, on every word of up to five sample characters, and tried on fractions with
+  any one character damaged.
 - How the minimums that you type are read or refused.
 - The commands and the views, including that a page loses no word of a report or its explanation, and
   that `flagged` shows every flagged group and no others.

@@ -51,14 +51,27 @@ fn explain_distance(distance: Str) -> Text? {
 
 // Rule 10: the 1 of "1 1/2" or "1 V 2" mustn't be passed off as the whole distance.
 fn may_continue(distance: Str, next: Str) -> Bool {
-  if next.starts_with("V") and (next.size == 1 or next[1].is_digit()) { return true }
+  if may_be_other_end(next) { return true }
   if distance.ends_with("SM") { return false }
-  next is "M" | "KM" or (not distance.has('/') and may_be_fraction(next))
+  next is "M" | "KM" or (not distance.has('/') and (not is_in_code(next) or may_be_fraction(next)))
+}
+
+// The rest of a distance that varies, such as V2 or VP6.
+fn may_be_other_end(word: Str) -> Bool {
+  end = word.strip_prefix("V") else return false
+  number = end.strip_prefix("M") else end.strip_prefix("P") else end
+  end.is_empty() or number.get(0) is some('0'..='9')
+}
+
+// A word with any other character, such as ½ or km, isn't known to be the next remark.
+fn is_in_code(word: Str) -> Bool {
+  word.bytes.all(byte => byte is 'A'..='Z' | '0'..='9' | '/' | '$')
 }
 
 // One half is enough to go by, since the other may be damaged or varying.
 fn may_be_fraction(word: Str) -> Bool {
-  (top, some(bottom)) = word.cut('/') else return false
+  (top, some(after)) = word.cut('/') else return false
+  bottom = after.bytes[..after.bytes.find_where(byte => not byte.is_digit()) else after.size]
   (top.bytes.all(byte => byte.is_digit()) or bottom is "2" | "4" | "8" | "16")
     and not is_coded_data(word)
 }
