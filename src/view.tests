@@ -142,6 +142,18 @@ test "each visibility in the remarks has its own row, in the order written" {
   ]
 }
 
+test "a whole number and a fraction get a row without their SM, as they were written" {
+  expect page_of("{clear_day} RMK TWR VIS 1 1/2 SFC VIS 2 3/4").lines().last_items(2) == [
+    "  TWR VIS 1 1/2  Visibility   from the control tower, 1 1/2 statute miles",
+    "  SFC VIS 2 3/4  Visibility   at the surface, 2 3/4 statute miles",
+  ]
+}
+
+test "outside the remarks, a whole number and a fraction with no SM are still two groups" {
+  page = page_of("KJFK 071251Z 27010KT 1 1/2 BR OVC004 18/17 A2992")
+  expect page.contains("! 1              AMBIGUOUS") and page.contains("! 1/2            AMBIGUOUS")
+}
+
 test "remarks that get no row are still said not to be decoded" {
   remark = each(
     "TWR VIS",
@@ -151,7 +163,11 @@ test "remarks that get no row are still said not to be decoded" {
     "TWR VIS 1/2V2",
     "TWR VIS 20",
     "TWR VIS 11/2",
-    "TWR VIS 1 1/2",
+    "TWR VIS 1 1/2V2",
+    "TWR VIS 1 1/2 V 2",
+    "TWR VIS 1 1/2 KM",
+    "TWR VIS 1 3/7",
+    "TWR VIS 15 1/2",
     "SFC VIS 3/7",
     "VIS 2",
   )
@@ -165,7 +181,7 @@ table Phrase | text: Str         | meaning: Str? {
   tower      | "TWR VIS 3/4"     | "from the control tower, 3/4 statute mile"
   surface    | "SFC VIS 2"       | "at the surface, 2 statute miles"
   joined     | "SFC VIS 2 1/2SM" | "at the surface, 2 1/2 statute miles"
-  not_joined | "TWR VIS 2 1/2"   | none
+  not_joined | "TWR VIS 2 1/2"   | "from the control tower, 2 1/2 statute miles"
   varying    | "TWR VIS 1 1/2V2" | none
   missing    | "TWR VIS"         | none
   snow_depth | "4/021"           | none
