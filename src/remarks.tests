@@ -53,10 +53,16 @@ test "only TWR VIS and SFC VIS count, and only in the remarks" {
   expect found_in("KJFK {each("TWR RMK VIS", "TWR VIS RMK", "RM# TWR VIS")} 2").is_empty()
 }
 
-test "a whole number is neither joined to a fraction with no SM, nor read without it" {
+test "a whole number is read with a sound fraction that has no SM, and never without it" {
   whole = each("0", "1", "14", "15", "001", "M1", "P1")
   fraction = each("1/2", "3/4", "15/16", "3/7", "1/2V2", "1/2V2SM", "1/", "/2", "I/2", "4/8V1")
-  expect found_in("RMK TWR VIS {whole} {fraction}").is_empty()
+  found = found_in("RMK TWR VIS {whole} {fraction}")
+  if whole is "0" | "1" | "14" and fraction is "1/2" | "3/4" | "15/16" {
+    distance = "{whole} {fraction}"
+    expect found == ["TWR VIS {distance}: from the control tower, {distance} statute miles"]
+  } else {
+    expect found.is_empty()
+  }
 }
 
 test "no part of a longer distance is taken for all of it" {
@@ -100,10 +106,10 @@ test "every short distance is read as a report reads it, up to 15 miles" {
   }
 
   for (distance, is_within) in distances {
-    is_one_group = not distance.has(' ') or (bound == "" and unit == "SM")
+    would_be_one_group = not distance.has(' ') or bound == ""
     remark = "SFC VIS {bound}{distance}{unit}"
     reading = explained("{bound}{distance}SM")
-    if is_within and is_one_group and reading.strip_prefix("Visibility: ") is some(words) {
+    if is_within and would_be_one_group and reading.strip_prefix("Visibility: ") is some(words) {
       expect found_in("RMK {remark}") == ["{remark}: at the surface, {words}"]
     } else {
       expect found_in("RMK {remark}").is_empty()
@@ -156,7 +162,7 @@ const figures_or_slash = ascii_set("0123456789/")
 const code_characters = ascii_set("ABCDEFGHIJKLMNOPQRSTUVWXYZ0123456789/$")
 
 test "each word of up to five sample characters stops a row just when a plain model says" {
-  distance = each("2", "P2", "1/4", "2SM")
+  distance = each("2", "P2", "1/4", "2SM", "1 1/2")
   var words: List<Text> = [""]
   for _ in 0..5 {
     words = words.flat_map(start => "VMK168/½".char_list().map(char => "{start}{char}"))
