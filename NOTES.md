@@ -1,12 +1,6 @@
 # Notes
 
 ## Open questions about the spec
-- **May `TWR VIS 1 1/2`, with no `SM`, be read as 1 1/2 miles?** It isn't, and gets no row, though it's
-  the usual way to write that distance. The ticket takes a distance with or without `SM`, but SPEC.md
-  and rule 2 only let a whole number be joined to a fraction that ends in `SM`. The ticket doesn't name
-  that rule, so it stands until the owner makes an exception for the remarks.
-- **Is `TWR VIS P15` over 15 miles?** It's taken to be, since `P` is just over its number, and gets no
-  row.
 - **Where does the report start in `… A2992 METAR ABCD KDEN 071253Z 00000KT`?** At `METAR`, so it's
   ABCD's report, with `KDEN` flagged. Starting at `KDEN` would leave `ABCD` rejected, and deciding how
   the groups around it are read, against rule 3. In the remarks nothing is rejected, so there it starts
@@ -16,7 +10,7 @@
 1. Nothing in my report is lost or changed: its groups, joined back together, are its text with each
    run of spaces as one space.
 2. `1 1/2SM` is one visibility, and a whole number is never joined to anything but a fraction that
-   ends in `SM`.
+   ends in `SM`. That's about a report's groups: a row may draw on several without joining them.
 3. A rejected group never changes how the group after it is read.
 4. Copied text that's over the limit is refused, and never cut short.
 5. A group that's corrupt, or could mean two things, is marked and explained, and never guessed at.
@@ -91,8 +85,9 @@
 - In the remarks, `TWR VIS` or `SFC VIS` and a distance get a `Visibility` row. These rows come after the
   remarks, in the order written, and the `RMK` row then says that the remarks are only partly decoded.
 - The distance is one group that a report would accept as up to 15 statute miles, with or without its
-  `SM`. It may have `M` or `P`. Any other distance gets no row and no flag.
-- So `1 1/2SM` gets a row, and `1 1/2`, which is two groups, gets none.
+  `SM`. It may have `M` or `P`, but `P15` is over 15 miles. Any other distance gets no row and no flag.
+- A whole number and a fraction, as in `1 1/2`, are a distance just when they would be with `SM`. So
+  `M1 1/2` isn't one. The row has the remark as it was written.
 - There's no row if the next word may be more of the distance:
   - `V` alone, or a word that starts with `V`, `VM` or `VP` and a digit, as in `1 V 2` and `1 VP6`
   - `M` or `KM`, after a distance with no `SM`

@@ -31,9 +31,9 @@ Reports that are run together on one line are told apart wherever a station code
 sound wind follow one another, even in remarks or a trend. A report with a damaged heading can still be
 missed: it's then read as part of the one before, and in the remarks it gets no flag.
 
-In the remarks, `TWR VIS 1/2` or `SFC VIS 2SM` gets a row at the end of the explanation, if it's a sound
-distance of up to 15 miles. It doesn't change the category. A whole number and a fraction need their
-`SM`, so `TWR VIS 1 1/2` gets no row, and has to be read from the remarks, which are shown in full.
+In the remarks, `TWR VIS 1 1/2` or `SFC VIS 2SM` gets a row at the end of the explanation, if it's a sound
+distance of up to 15 miles. It doesn't change the category. There's no row if the next word may be more
+of the distance, as in `TWR VIS 1 ½`. That has to be read from the remarks, which are shown in full.
 
 Tab completes commands and stations, and Up recalls earlier commands. Explanations open in `less`, or
 in your `PAGER`. On Linux, reading the clipboard needs `wl-paste`, `xclip` or `xsel`. Text longer
@@ -116,9 +116,9 @@ your commands, and the words and numbers that are printed are only tested.
   tested.
 
 **Visibility in the remarks**
-- A visibility is only taken from `TWR VIS` or `SFC VIS` in the remarks and the one group after it, as
-  written. That group has the form of a visibility in miles, with or without `SM`, and is at most 15.
-- A whole number with no `SM` is never taken if the next word is an undamaged fraction, such as `1/2`.
+- A visibility is only taken from `TWR VIS` or `SFC VIS` in the remarks and the one or two groups after
+  it, as written. They have the form of a visibility in miles, with or without `SM`, that's at most 15.
+- A whole number with no `SM` is never taken alone if the next word is an undamaged fraction, such as `1/2`.
   That a damaged one, such as `½` or `I/2SM`, stops it too is only tested.
 - That each sound one is found, and that its row gives the right place and distance, is only tested.
 

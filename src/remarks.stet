@@ -1,5 +1,6 @@
 // Finds the visibilities that a report gives in its remarks, such as TWR VIS 1/2.
 import ./group { Group }
+import ./tokens
 import ./visibility { Distance, meters_per_mile }
 
 const max_miles = 15
@@ -21,16 +22,31 @@ pub fn visibilities(groups: [Group]) -> List<Remark> {
   found
 }
 
-// By rule 2 the distance is one group, so 1 1/2SM is a distance and 1 1/2 isn't.
 fn visibility_at_start(groups: [Group]) -> Remark? {
   claim if result is some(remark) { is_whole_visibility(remark.text, groups) }
 
-  [source, keyword, distance, ..] = groups else return none
+  [source, keyword, first, ..] = groups else return none
   if source.kind() != :remark or keyword.text != "VIS" { return none }
-  place = try place_of(source.text)
-  if groups.get(3) is some(next) and may_continue(distance.text, next.text) { return none }
-  miles = try explain_distance(distance.text)
-  Remark { text: "{source.text} VIS {distance.text}", meaning: "{place}, {miles}" }
+
+  // By rule 2, 1 1/2SM is one group and 1 1/2 is two.
+  if groups.get(3) is some(second)
+      and tokens.belong_together(first.text, "{second.text}SM")
+      and spell_out(source.text, "{first.text} {second.text}", groups[4..]) is some(remark) {
+    return remark
+  }
+
+  spell_out(source.text, first.text, groups[3..])
+}
+
+fn spell_out(source: Str, distance: Str, after: [Group]) -> Remark? {
+  claim if result is some(remark) {
+    source is "TWR" | "SFC" and gives_whole(remark.text, source, distance, after)
+  }
+
+  place = try place_of(source)
+  if after.first() is some(next) and may_continue(distance, next.text) { return none }
+  miles = try explain_distance(distance)
+  Remark { text: "{source} VIS {distance}", meaning: "{place}, {miles}" }
 }
 
 table place_of(source: Str) -> Str? {
@@ -89,9 +105,20 @@ spec fn is_whole_visibility(text: [u8], groups: [Group]) -> Bool {
     and groups[0].reading is :accepted(:remark, _)
     and groups[0].text is "TWR" | "SFC"
     and groups[1].text == "VIS"
-    and text == groups[0].text.bytes + " VIS " + groups[2].text.bytes
-    and is_up_to_15_miles(groups[2].text)
-    and not (groups.size > 3 and is_split(groups[2].text, groups[3].text))
+    and (gives_whole(text, groups[0].text, groups[2].text, groups[3..])
+      or (groups.size > 3
+        and gives_whole(
+          text,
+          groups[0].text,
+          groups[2].text.bytes + " " + groups[3].text.bytes,
+          groups[4..],
+        )))
+}
+
+spec fn gives_whole(text: [u8], source: [u8], distance: [u8], after: [Group]) -> Bool {
+  text == source + " VIS " + distance
+    and is_up_to_15_miles(distance)
+    and not (after.size > 0 and is_split(distance, after[0].text))
 }
 
 spec fn is_up_to_15_miles(distance: [u8]) -> Bool {

@@ -26,7 +26,7 @@ pub fn split(report: Str) -> List<Text> {
 }
 
 // A longer number is a visibility in meters or a damaged group, and mustn't swallow the fraction.
-fn belong_together(whole: Str, fraction: Str) -> Bool {
+pub fn belong_together(whole: Str, fraction: Str) -> Bool {
   claim result == is_whole_and_fraction(whole, fraction)
 
   whole.size <= 2 and is_number(whole) and is_fraction_of_a_mile(fraction)
