@@ -114,4 +114,7 @@ fn PasteEditor.draw(edit self) {
   _ = ScreenIo.draw(@display.draw(replace(edit @unprinted, []), frame))
 }
 
-fn PasteEditor.line_width(self) -> Size { max(@size.0 - label.size, 1) }
+fn PasteEditor.line_width(self) -> Size {
+  columns = Size.of(@size.0) else panic("a terminal's width is a count of columns")
+  max(columns - label.size, 1)
+}
