@@ -22,6 +22,12 @@ test "what an automated station couldn't measure" {
   expect explained("//////") == "Clouds: not observed"
 }
 
+test "///CB and ///TCU are read as they would be with six slashes" {
+  kind = each("CB", "TCU")
+  expect explained("///{kind}") == explained("//////{kind}")
+  expect ceiling("///{kind}") is none and may_hide_ceiling("///{kind}")
+}
+
 test "damaged layers" {
   expect explained(each("BKN", "BKN25", "BKN0250", "OVC0O8", "FEW020XX", "SCT02é"))
     == "CORRUPT: {malformed}"

@@ -120,6 +120,15 @@ test "an explanation gives each reason for doubt" {
 
 fn page_of(report: Str) -> Text { explanation(batch.parse(report), 0) }
 
+test "an automatic station's ///CB isn't flagged, but may be a ceiling" {
+  page = page_of("LFBO 071230Z AUTO 27001KT 9999 FEW030 ///CB 18/12 Q1013")
+  expect page.lines()[2..4] == [
+    "unknown: no ceiling found, visibility 9999",
+    "In doubt: ///CB may be a ceiling, but wasn't fully measured",
+  ]
+  expect not page.contains("!")
+}
+
 test "a visibility in the remarks gets a row after them" {
   page = page_of("KDEN 071253Z 00000KT 1/4SM FZFG VV002 M06/M06 A3011 RMK AO2 TWR VIS 1/2 SLP231")
   expect page.lines()[2] == "LIFR: ceiling 200 feet, visibility 1/4SM"
