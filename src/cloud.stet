@@ -13,7 +13,7 @@ table Cover  | code: Str | words: Str {
 const malformed = "a cloud layer is its cover, three digits of height, and perhaps CB or TCU"
 
 pub fn explain(text: Str) -> Text? {
-  claim if succeeds and result is not none { is_sound(text) }
+  claim (succeeds and result is not none) == is_sound(text)
 
   if whole_sky(text) is some(meaning) { return meaning }
   if text.strip_prefix("VV") is some(field) {
@@ -88,9 +88,10 @@ fn ceiling_field(text: Str) -> Str? {
   rest.slice(0, 3)
 }
 
-// A word for the whole sky, a vertical visibility, or a cover with its height and perhaps its type.
+// A word for the whole sky, a type that's all that was seen, a vertical visibility, or a cover with
+// its height and perhaps its type.
 pub spec fn is_sound(text: [u8]) -> Bool {
-  text is "SKC" | "CLR" | "NSC" | "NCD"
+  text is "SKC" | "CLR" | "NSC" | "NCD" | "///CB" | "///TCU"
     or (text.starts_with("VV") and is_height(text[2..]))
     or (text.size >= 6
       and text[..3] is "FEW" | "SCT" | "BKN" | "OVC" | "///"
