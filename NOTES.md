@@ -77,6 +77,7 @@
 - A group that's possible, but that no station would write, is explained as it stands: `0 1/2SM`,
   `05SM`, `P1/4SM`, `270P10KT`, `27000KT`, `270V270` and `BLSNRA`.
 - A visibility over 15 miles can't have a fraction, and a fraction can't be padded, as in `01/2SM`.
+- `///CB` and `///TCU` are read as `//////CB` and `//////TCU` are.
 - A wind may vary from or to `000`. A gust of `P99`, which is more than 99, is above a wind of `99` or
   `P99`.
 - `M00` is just below 0 °C, so `M00/00` has a dew point above its temperature.

@@ -101,7 +101,8 @@ your commands, and the words and numbers that are printed are only tested.
   be read as anything else.
 - Wind, visibility, weather and clouds between an accepted trend and the remarks are labeled as a
   forecast.
-- These proofs say what can't be accepted. That a sound group is accepted is only tested.
+- These proofs say what can't be accepted. That a sound group is accepted is only tested, though the
+  part that reads clouds is proved to accept every sound cloud group that it's given.
 
 **Categories and minimums**
 - The ceiling and the visibility are the lowest that the observation's accepted groups measured, by the

@@ -21,6 +21,9 @@ pub fn explain(text: Str) -> Text? {
     return "sky obscured, with vertical visibility of {feet}"
   }
 
+  // Automatic stations send these for //////CB and //////TCU.
+  if text is "///CB" | "///TCU" { return explain_layer(:unmeasured, text) }
+
   cover = try Cover.all.first_where(each => text.starts_with(each.code))
   layer = explain_layer(cover, text.trim_prefix(cover.code))
 
