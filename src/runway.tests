@@ -47,7 +47,7 @@ table Prefix | code: Str | words: Str   | offset: F64 {
 
 test "every range, with each bound, unit and tendency" {
   bound = each(Prefix.all)
-  (unit, unit_words) = each(("", "meters"), ("FT", "feet"))
+  (unit, one, many) = each(("", "meter", "meters"), ("FT", "foot", "feet"))
   (tendency, clause) = each(
     ("", ""),
     ("U", ", improving"),
@@ -58,6 +58,7 @@ test "every range, with each bound, unit and tendency" {
     ("/N", ", not changing"),
   )
   for range in 0..10_000 {
+    unit_words = if range == 1 { one } else { many }
     expect explained("R27/{bound.code}{range.zero_pad(4)}{unit}{tendency}")
       == if F64(range) + bound.offset >= 0.0 {
         "Runway range: on runway 27, {bound.words}{range.with_commas()} {unit_words}{clause}"
@@ -76,7 +77,7 @@ test "a range that varies from any distance to one just below it, at it or above
       span = "{first.words}{low.with_commas()} to {second.words}{high.with_commas()}"
       expect verdict(text)
         == if 0.0 <= F64(low) + first.offset <= F64(high) + second.offset {
-          "Runway range: on runway 27, varying from {span} feet"
+          "Runway range: on runway 27, varying from {span} {if high == 1 { "foot" } else { "feet" }}"
         } else {
           "CORRUPT"
         }

@@ -16,6 +16,12 @@ test "winds" {
   expect explained("350V040") == "Wind: direction varying between 350 and 040 degrees true"
 }
 
+test "a wind of 1 is singular" {
+  expect explained("27001KT") == "Wind: from 270 degrees true at 1 knot"
+  expect explained("27001MPS") == "Wind: from 270 degrees true at 1 meter per second"
+  expect explained("27001KMH") == "Wind: from 270 degrees true at 1 kilometer per hour"
+}
+
 test "winds that can't be right" {
   expect explained(each("37010KT", "300V370")) == "CORRUPT: a direction of 370 degrees is past 360"
   expect explained("27510KT")
@@ -36,6 +42,10 @@ test "a speed with the direction of a calm" {
 
 fn is_in_tens(direction: Str) -> Bool { direction <= "360" and direction.ends_with("0") }
 
+fn plural(speed: Int) -> Str {
+  if speed == 1 { "" } else { "s" }
+}
+
 // Each speed as it's written, from 00 to 999.
 fn speeds() -> List<Text> { List.filled_by(1000, speed => speed.zero_pad(2)) }
 
@@ -48,7 +58,7 @@ test "every direction with every speed" {
         == if degrees == 0 {
           if knots == 0 { "Wind: calm" } else { "AMBIGUOUS" }
         } else if is_in_tens(direction) {
-          "Wind: from {direction} degrees true at {knots} knots"
+          "Wind: from {direction} degrees true at {knots} knot{plural(knots)}"
         } else {
           "CORRUPT"
         }
@@ -62,7 +72,7 @@ test "every speed with every gust" {
     for peak, gust in written {
       expect explained("270{speed}G{gust}KT")
         == if peak > knots {
-          "Wind: from 270 degrees true at {knots} knots, gusting to {peak}"
+          "Wind: from 270 degrees true at {knots} knot{plural(knots)}, gusting to {peak}"
         } else {
           "CORRUPT: a gust of {peak} isn't above the steady speed of {knots}"
         }
@@ -76,12 +86,12 @@ test "every speed in each unit, with each sort of direction, bound and gust" {
     ("VRB", "variable direction,"),
     ("///", "direction not measured,"),
   )
-  (unit, unit_words) =
-    each(("KT", "knots"), ("MPS", "meters per second"), ("KMH", "kilometers per hour"))
+  (unit, noun, rate) =
+    each(("KT", "knot", ""), ("MPS", "meter", " per second"), ("KMH", "kilometer", " per hour"))
   (bound, bound_words) = each(("", ""), ("P", "more than "))
   for value, speed in speeds() {
     start = "{direction}{bound}{speed}"
-    steady = "Wind: {from} at {bound_words}{value} {unit_words}"
+    steady = "Wind: {from} at {bound_words}{value} {noun}{plural(value)}{rate}"
     expect verdict("{start}{unit}") == steady
     expect verdict("{start}G50{unit}")
       == if value < 50 { "{steady}, gusting to 50" } else { "CORRUPT" }
