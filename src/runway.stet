@@ -35,9 +35,11 @@ fn explain_range(field: Str) -> Text {
     field
   }
 
-  unit = if range.ends_with("FT") { "feet" } else { "meters" }
-  distances = match range.trim_suffix("FT").cut('V') {
-    (only, none) => parse_distance(only).text()
+  (distances, last) = match range.trim_suffix("FT").cut('V') {
+    (only, none) => {
+      distance = parse_distance(only)
+      (distance.text(), distance)
+    }
     (first, some(second)) => {
       low = parse_distance(first)
       high = parse_distance(second)
@@ -45,11 +47,18 @@ fn explain_range(field: Str) -> Text {
         fail Problem.corrupt("the lowest range is above the highest")
       }
 
-      "varying from {low.text()} to {high.text()}"
+      ("varying from {low.text()} to {high.text()}", high)
     }
   }
 
-  "{distances} {unit}{tendency?.clause else ""}"
+  "{distances} {unit_words(range.ends_with("FT"), last.value)}{tendency?.clause else ""}"
+}
+
+table unit_words(is_in_feet: Bool, count: Size) -> Str {
+  true  | 1 => "foot"
+  true  | _ => "feet"
+  false | 1 => "meter"
+  false | _ => "meters"
 }
 
 // A bound puts the real distance a little below or above its number, which `tenths` stands for.

@@ -2,10 +2,10 @@
 import ./digits
 import ./group { Problem }
 
-table Unit            | code: Str | words: Str {
-  knots               | "KT"      | "knots"
-  meters_per_second   | "MPS"     | "meters per second"
-  kilometers_per_hour | "KMH"     | "kilometers per hour"
+table Unit            | code: Str | singular: Str        | plural: Str {
+  knots               | "KT"      | "knot"               | "knots"
+  meters_per_second   | "MPS"     | "meter per second"   | "meters per second"
+  kilometers_per_hour | "KMH"     | "kilometer per hour" | "kilometers per hour"
 }
 
 // P99 means more than 99.
@@ -36,7 +36,8 @@ fn explain_wind(field: Str, unit: Unit) -> Text {
   direction = field.slice(0, 3) else fail Problem.corrupt(malformed)
   (steady_field, gust_field) = field[3..].cut('G')
   steady = parse_speed(steady_field)
-  speeds = "at {steady.text()} {unit.words}" + gust_clause(steady, gust_field)
+  unit_words = if steady.value == 1 { unit.singular } else { unit.plural }
+  speeds = "at {steady.text()} {unit_words}" + gust_clause(steady, gust_field)
   match direction {
     "VRB" => "variable direction, {speeds}"
     "///" => "direction not measured, {speeds}"
