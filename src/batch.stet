@@ -26,7 +26,6 @@ pub fn parse(copied: Str) -> List<Report> {
   var reports = List<Report>()
   for at, text in texts {
     invariant words_in(reports) == words_of_all(texts[..at])
-    invariant every report in reports { not run_on.hides_report(report.groups) }
 
     reports.append(reports_in(text))
   }

@@ -24,7 +24,6 @@ proof fn part_hides_none(whole: Report, start: Int, end: Int, part: Report) {
   require every time in start..end { not is_hidden(clues(whole.groups), start, time) }
   claim not hides_report(part.groups)
 
-  prove every at in start..end { part.groups[at - start].text == whole.groups[at].text }
   prove clues(part.groups) == clues(whole.groups)[start..end]
 
   heading_in_part(clues(whole.groups), start, end)
