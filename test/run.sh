@@ -63,3 +63,11 @@ expect_text out 'IFR or worse   -          2SM'
 test "$(wc -c < copied)" -eq 1000000
 run show
 test "$(grep -c 'from the control tower, 2 statute miles$' out)" -eq 99999
+
+# The most reports on one line, and the most that are each wrapped between their code and time.
+yes 'KDEN 071253Z 00000KT' | head -n 47619 | tr '\n' ' ' > copied
+run list
+expect_text out 'Read 47,619 reports, with 0 flagged groups.'
+{ echo 'KJFK RMK KDEN'; yes ' 071253Z 00000KT KDEN' | head -n 45453; } > copied
+run list
+test "$(grep -c ' KDEN  071253Z ' out)" -eq 45453
