@@ -76,9 +76,9 @@ your commands, and the words and numbers that are printed are only tested.
 - Every word of an accepted text is in a report, once and in order, and no word is added. Spaces, line
   breaks and `=` aren't words, and nor are a byte-order mark at the start or zero-width characters
   that stand alone.
-- No report has a station code, a time and a wind in its trend or remarks that a heading would accept,
-  in that order and with only the words that NOTES.md allows between them. So a report with such a
-  heading is never hidden there. Beyond that, which report a word goes into is only tested.
+- No report is left with a station code, a time and a wind in its trend or remarks, in that order and
+  with only the words that NOTES.md allows between them. Recognizing each of those words is only tested,
+  and so is exactly where one report ends and the next begins.
 
 **Groups**
 - A report's groups, joined back together, are its text with each run of spaces as one space.
@@ -88,8 +88,9 @@ your commands, and the words and numbers that are printed are only tested.
 **Rejected groups**
 - Take a rejected group out of a report, and each of the other groups is read just as it was. The
   exception is one between a whole number and a fraction, as in `1 # 1/2SM`, since they'd then be joined.
-- A rejected group in an indented line doesn't change which of the line's other groups continue the
-  report above, and which start a new one.
+- A rejected group in an indented line doesn't change whether the line has a heading of its own, or
+  which of its other groups come before that. That one doesn't change where reports that are run together
+  are divided is only tested.
 
 **Accepted groups**
 - Outside the remarks, no group is accepted unless it has the form of its kind and is within the limits
@@ -119,8 +120,8 @@ your commands, and the words and numbers that are printed are only tested.
 **Visibility in the remarks**
 - A visibility is only taken from `TWR VIS` or `SFC VIS` in the remarks and the one or two groups after
   it, as written. They have the form of a visibility in miles, with or without `SM`, that's at most 15.
-- A whole number with no `SM` is never taken alone if the next word is an undamaged fraction, such as `1/2`.
-  That a damaged one, such as `½` or `I/2SM`, stops it too is only tested.
+- A whole number with no `SM` is never taken alone if the next word is an undamaged fraction, such as
+  `1/2`. That a damaged one, such as `½` or `I/2SM`, stops it too is only tested.
 - That each sound one is found, and that its row gives the right place and distance, is only tested.
 
 No index, slice or sum in this program's own code goes out of range.

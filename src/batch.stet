@@ -33,6 +33,7 @@ pub fn parse(copied: Str) -> List<Report> {
   reports
 }
 
+// One text may be several reports that were run together.
 fn reports_in(text: Str) -> List<Report> {
   claim words_in(result) == words.of(text)
   claim not result.is_empty()
@@ -132,6 +133,8 @@ fn continue_report(edit texts: List<Text>, line: Str) -> Bool {
 
   groups = tokens.split(line)
   var carried = continuation.carried_over(groups)
+
+  // A line that starts with a time isn't a report of its own if its code ends the line above.
   if carried == 0 and run_on.finishes_heading(divide_last(edit texts), line) {
     carried = groups.size
   }
