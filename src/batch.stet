@@ -16,7 +16,7 @@ pub fn parse(copied: Str) -> List<Report> {
   // Every copied word is in a report, once and in order, and the reports have no other words.
   claim if succeeds { words_in(result) == copied_words(copied) }
 
-  // Rule 12: no report is hidden in another's trend or remarks.
+  // Rule 10: no report is hidden in another's trend or remarks.
   claim if succeeds {
     every report in result { not run_on.hides_report(report.groups) }
   }

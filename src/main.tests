@@ -20,6 +20,50 @@ fn copy_text(text: Str) {
 
 const hint = "Type help to see the commands.\n"
 
+test "the example in README.md" {
+  input = """
+    paste
+    KORD 071251Z 27012KT 10SM FEW250 M11/M18 A3034
+    KJFK 071251Z 04018KT 1 1/2SM -SN BKN008 M02/M03 A2971
+    KBOS 071254Z 05012KT 10SM BKN0O4 M01/M03 A2980
+    .
+    list
+    show 2
+    below 1000 3SM
+    """
+  with_desktop(() => {
+    expect run_command("PAGER=", input: input) == CommandResult {
+      stderr: "The clipboard can't be read. Type paste to paste the reports here.\n",
+      stdout: """
+        Type help to see the commands.
+        Paste the reports, and then type a full stop on a line by itself.
+        Read 3 reports, with 1 flagged group.
+        1  KORD  071251Z  VFR            -          10SM
+        2  KJFK  071251Z  IFR            800 ft     1 1/2SM
+        3  KBOS  071254Z  unknown        -          10SM        1 flagged
+        Report 2 of 3: KJFK
+        KJFK 071251Z 04018KT 1 1/2SM -SN BKN008 M02/M03 A2971
+        IFR: ceiling 800 feet, visibility 1 1/2SM
+
+          KJFK           Station      the ICAO code of the reporting station
+          071251Z        Time         day 7 of the month, at 12:51 UTC
+          04018KT        Wind         from 040 degrees true at 18 knots
+          1 1/2SM        Visibility   1 1/2 statute miles
+          -SN            Weather      light snow
+          BKN008         Clouds       broken clouds (5 to 7 eighths of the sky) at 800
+                                      feet above the ground
+          M02/M03        Temperature  -2 °C, dew point -3 °C
+          A2971          Pressure     altimeter setting 29.71 inches of mercury
+        Below:
+        2  KJFK  071251Z  IFR            800 ft     1 1/2SM
+        Can't be ruled out:
+        3  KBOS  071254Z  unknown        -          10SM        1 flagged
+
+        """,
+    }
+  })
+}
+
 test "the clipboard is read at the start, and again when asked" {
   with_desktop(() => {
     copy_text("KJFK 121251Z 1 1/2SM\nKLAX 11/2SM")

@@ -65,7 +65,7 @@ fn explain_distance(distance: Str) -> Text? {
   if measured.tenths() <= limit.tenths() { meaning } else { none }
 }
 
-// Rule 10: the 1 of "1 1/2" or "1 V 2" mustn't be passed off as the whole distance.
+// Rule 9: the 1 of "1 1/2" or "1 V 2" mustn't be passed off as the whole distance.
 fn may_continue(distance: Str, next: Str) -> Bool {
   if may_be_other_end(next) { return true }
   if distance.ends_with("SM") { return false }

@@ -12,7 +12,7 @@ pub fn divide(take whole: Report) -> List<Report> {
   claim result.flat_map(report => texts(report.groups)) == texts((old whole).groups)
   claim not result.is_empty()
 
-  // Rule 12: none has a sound heading in its trend or remarks.
+  // Rule 10: none has a sound heading in its trend or remarks.
   claim every report in result { not hides_report(report.groups) }
 
   spec all = clues(whole.groups)
