@@ -1,5 +1,5 @@
 import ./group { Group }
-import ./helpers { clear_day, denver }
+import ./helpers { clear_day, denver, sequences }
 
 fn texts(copied: Str) -> List<Text> { parse(copied).map(report => report.text()) }
 
@@ -261,13 +261,9 @@ fn model_texts(lines: [Line]) -> List<Text> {
 }
 
 test "every indented line of up to four groups is divided where the model says" {
-  var groups: List<List<Sample>> = [[]]
-  for _ in 0..4 {
-    groups = groups.flat_map(start => Sample.all.map(last => start + [last]))
-    for indented in groups {
-      lines = [Line { indent: 0, groups: [:code] }, Line { indent: 1, groups: indented }]
-      expect texts(written(lines)) == model_texts(lines)
-    }
+  for indented in sequences(Sample.all, 4) {
+    lines = [Line { indent: 0, groups: [:code] }, Line { indent: 1, groups: indented }]
+    expect texts(written(lines)) == model_texts(lines)
   }
 }
 
@@ -305,13 +301,9 @@ fn expect_no_rejected_group_matters(lines: [Line]) {
 
 test "no rejected group moves or changes another, in any indented line of up to four groups" {
   above = Line { indent: 0, groups: [each(Sample.metar, Sample.code, Sample.remarks)] }
-  var groups: List<List<Sample>> = [[]]
-  for _ in 0..4 {
-    groups = groups.flat_map(start => Sample.all.map(last => start + [last]))
-    for indented in groups {
-      below = Line { indent: 1, groups: [:weather] }
-      expect_no_rejected_group_matters([above, Line { indent: 1, groups: indented }, below])
-    }
+  below = Line { indent: 1, groups: [:weather] }
+  for indented in sequences(Sample.all, 4) {
+    expect_no_rejected_group_matters([above, Line { indent: 1, groups: indented }, below])
   }
 }
 

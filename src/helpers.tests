@@ -18,6 +18,19 @@ pub fn verdict(text: Str) -> Text {
   if reading is :rejected(problem) { problem.label() } else { describe(reading) }
 }
 
+// Every sequence of one to `max_size` samples, with repeats.
+pub fn sequences<T: Copy + Owned>(samples: [T], max_size: Size) -> List<List<T>> {
+  var all = List<List<T>>(), longest: List<List<T>> = [[]]
+  for _ in 0..max_size {
+    longest = longest.flat_map(start => samples.map(last => start + [last]))
+    all.extend(longest)
+  }
+
+  all
+}
+
+expect sequences([1, 2], 2) == [[1], [2], [1, 1], [1, 2], [2, 1], [2, 2]]
+
 pub const clear_day = "KJFK 071251Z 27010KT 10SM CLR 18/12 A2992"
 pub const denver = "KDEN 071253Z 00000KT 1/4SM FG VV002 M06/M06 A3011"
 

@@ -1,6 +1,7 @@
 import codec
 import server/scenarios { HostProcess, becomes_true, run_command, start_command }
 import ./batch
+import ./helpers { sequences }
 
 with scenarios
 
@@ -187,9 +188,7 @@ table Mark  | text: Str {
 
 test "each run of up to four line ends is read alike as keys, bracketed and piped" {
   ends = [Mark.cr, :lf, :vertical, :next_line].map(mark => "{mark.text}")
-  var runs: List<Text> = [""]
-  for _ in 0..each(1..=4) { runs = runs.flat_map(run => ends.map(end => run + end)) }
-  expect_read_alike(runs.map(run => "KJFK{run} RA\n").join(""))
+  expect_read_alike(sequences(ends, 4).map(run => "KJFK{run.join("")} RA\n").join(""))
 }
 
 // A byte on its own isn't one that could make a key, or the full stop that ends a paste.

@@ -1,4 +1,4 @@
-import ./helpers { explained }
+import ./helpers { explained, sequences }
 import ./report { Report }
 
 fn found_in(text: Str) -> List<Text> {
@@ -163,13 +163,10 @@ const code_characters = ascii_set("ABCDEFGHIJKLMNOPQRSTUVWXYZ0123456789/$")
 
 test "each word of up to five sample characters stops a row just when a plain model says" {
   distance = each("2", "P2", "1/4", "2SM", "1 1/2")
-  var words: List<Text> = [""]
-  for _ in 0..5 {
-    words = words.flat_map(start => "VMK168/½".char_list().map(char => "{start}{char}"))
-    for word in words + ["VP6", "VP", "I/2", "I/4", "I/22", "$"] {
-      has_row =
-        found_in("RMK TWR VIS {distance} {word}").any(row => row.starts_with("TWR VIS {distance}:"))
-      expect has_row == not model_continues(distance, word)
-    }
+  words = sequences("VMK168/½".char_list().map(char => "{char}"), 5).map(chars => chars.join(""))
+  for word in words + ["VP6", "VP", "I/2", "I/4", "I/22", "$"] {
+    has_row =
+      found_in("RMK TWR VIS {distance} {word}").any(row => row.starts_with("TWR VIS {distance}:"))
+    expect has_row == not model_continues(distance, word)
   }
 }
