@@ -31,6 +31,12 @@ pub fn sequences<T: Copy + Owned>(samples: [T], max_size: Size) -> List<List<T>>
 
 expect sequences([1, 2], 2) == [[1], [2], [1, 1], [1, 2], [2, 1], [2, 2]]
 
+// A terminal that brackets a paste sends these marks around it.
+pub const paste_start = "\u{1b}[200~"
+pub const paste_end = "\u{1b}[201~"
+
+pub fn bracketed(text: Str) -> Text { "{paste_start}{text}{paste_end}" }
+
 pub const clear_day = "KJFK 071251Z 27010KT 10SM CLR 18/12 A2992"
 pub const denver = "KDEN 071253Z 00000KT 1/4SM FG VV002 M06/M06 A3011"
 

@@ -1,7 +1,7 @@
 import codec
 import server/scenarios { HostProcess, becomes_true, run_command, start_command }
 import ./batch
-import ./helpers { sequences }
+import ./helpers { bracketed, paste_end, paste_start, sequences }
 
 with scenarios
 
@@ -31,26 +31,20 @@ table Piece  | text: Str {
   line_break | "\n"
 }
 
-// Some text, which the terminal either marks as a paste or sends as keys.
-data Burst { pieces: List<Piece>, is_marked: Bool }
+// Some text, which the terminal either brackets as a paste or sends as keys.
+data Burst { pieces: List<Piece>, is_bracketed: Bool }
 
-fn marked(text: Str) -> Text { "\u{1b}[200~{text}\u{1b}[201~" }
-
-fn output_at_terminal(keys: Str) -> Text {
-  var output = ""
-  scenarios.run(echo, autostart: false, () => {
-    program = start_command("", has_terminal: true)
-    expect becomes_true(1s, () => program.terminal_output().contains("paste>"))
-    program.type_text(keys)
-    expect program.wait_for_exit(1m) == 0
-    output = program.terminal_output()
-  })
-
-  output
+// Starts the scenario's program at a terminal, and returns all that it prints for these keys.
+fn output_for_keys(keys: [u8]) -> Text {
+  program = start_command("", has_terminal: true)
+  expect becomes_true(1s, () => program.terminal_output().contains("paste>"))
+  program.type_bytes(keys)
+  expect program.wait_for_exit(1m) == 0
+  program.terminal_output()
 }
 
 fn expect_at_terminal(keys: Str, expected: Str) {
-  expect output_at_terminal(keys).contains(expected)
+  scenarios.run(echo, autostart: false, () => { expect output_for_keys(keys).contains(expected) })
 }
 
 test "a terminal's text is handed over as it is, however it arrives" (bursts: List<Burst>) {
@@ -59,7 +53,7 @@ test "a terminal's text is handed over as it is, however it arrives" (bursts: Li
     part = burst.pieces.map(piece => piece.text).join("")
     sent = part.replace("\n", "\r")
     text.add(part)
-    keys.add(if burst.is_marked { marked(sent) } else { sent })
+    keys.add(if burst.is_bracketed { bracketed(sent) } else { sent })
   }
 
   text.add("\n")
@@ -68,13 +62,13 @@ test "a terminal's text is handed over as it is, however it arrives" (bursts: Li
 }
 
 test "at a terminal, a block ends at a full stop, typed or pasted, or at Ctrl-D" {
-  keys = each("BR\r.\r", "BR\r{marked(".\r")}\r", "{marked("BR\r.\r")}\r", "BR\u{4}\r\u{4}")
+  keys = each("BR\r.\r", "BR\r{bracketed(".\r")}\r", "{bracketed("BR\r.\r")}\r", "BR\u{4}\r\u{4}")
   expect_at_terminal("{keys}list\r", echoed("BR\n", "list"))
 }
 
 test "at a terminal, a paste's line ends become LF, and it can be edited" {
   ending = each("\r", "\n", "\r\n", "\r\r\n")
-  pasted = marked("1{ending} 1/2SMX")
+  pasted = bracketed("1{ending} 1/2SMX")
   expect_at_terminal("{pasted}\u{7f}\r.\rlist\r", echoed("1\n 1/2SM\n", "list"))
 }
 
@@ -97,16 +91,16 @@ test "as keys, each line end counts as one byte towards the limit" {
   expect_at_terminal("X{line}{ending}{ending}{last}list\r", echoed("too long", "list"))
 }
 
-test "no control code that arrives as a key is echoed to the terminal" {
-  control = each("\u{1b}]0;", "\u{7}", "\u{9b}", "\u{202e}", "\u{0}")
-  output = output_at_terminal("RA{control}BR\r.\rlist\r")
-  expect output.contains(echoed("RA{control}BR\n", "list")) and not output.contains(control)
-}
-
-test "no pasted control code is echoed to the terminal" {
+test "no control code is echoed to the terminal, whether it arrives as a key or bracketed" {
   control = each("\u{1b}]0;", "\u{7}", "\u{9b}", "\u{202e}", "\u{0}", "\u{3}")
-  output = output_at_terminal("{marked("RA{control}BR")}\r.\rlist\r")
-  expect output.contains(echoed("RA{control}BR\n", "list")) and not output.contains(control)
+  text = "RA{control}BR"
+
+  // As a key, Ctrl-C abandons the paste.
+  keys = if control == "\u{3}" { bracketed(text) } else { each(text, bracketed(text)) }
+  scenarios.run(echo, autostart: false, () => {
+    output = output_for_keys("{keys}\r.\rlist\r")
+    expect output.contains(echoed("{text}\n", "list")) and not output.contains(control)
+  })
 }
 
 type Length = Size where it <= 2 * limit
@@ -152,12 +146,8 @@ fn expect_read_alike(text: [u8]) {
     piped.type_bytes(concat([text, "\n.\nlist\n"]))
     expect piped.wait_for_exit(1m) == 0 and piped.stdout() == "{expected}\n"
 
-    for keys in [copy text, concat(["\u{1b}[200~", text, "\u{1b}[201~"])] {
-      program = start_command("", has_terminal: true)
-      expect becomes_true(1s, () => program.terminal_output().contains("paste>"))
-      program.type_bytes(concat([keys, "\r.\rlist\r"]))
-      expect program.wait_for_exit(1m) == 0
-      expect program.terminal_output().contains(expected)
+    for keys in [copy text, concat([paste_start, text, paste_end])] {
+      expect output_for_keys(concat([keys, "\r.\rlist\r"])).contains(expected)
     }
   })
 }

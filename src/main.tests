@@ -2,7 +2,7 @@
 import exec { Script }
 import extra/tui
 import server/scenarios { CommandResult, HostProcess, becomes_true, run_command, start_command }
-import ./helpers { clear_day, denver, five_reports }
+import ./helpers { bracketed, clear_day, denver, five_reports }
 
 with scenarios
 
@@ -61,6 +61,13 @@ test "the example in README.md" {
 
         """,
     }
+  })
+}
+
+test "the command line takes only --help" {
+  with_desktop(() => {
+    expect run_command("--help").stdout.contains("usage")
+    expect run_command("reports.txt").exit_code == 2
   })
 }
 
@@ -140,6 +147,37 @@ test "below lists the reports under my minimums, and then the others in doubt" {
   })
 }
 
+test "a report that follows another on its line is listed, and found by below" {
+  with_desktop(() => {
+    copy_text("{clear_day} {each("RMK AO2 ", "")}{denver}")
+    expect run_command("", input: "list\nbelow 1000 3SM\n").stdout == """
+      Read 2 reports, with 0 flagged groups.
+      Type help to see the commands.
+      1  KJFK  071251Z  VFR            -          10SM
+      2  KDEN  071253Z  LIFR           200 ft     1/4SM
+      Below:
+      2  KDEN  071253Z  LIFR           200 ft     1/4SM
+
+      """
+  })
+}
+
+test "a report that follows a trend isn't taken for its forecast" {
+  with_desktop(() => {
+    copy_text(
+      "EGLL 071250Z 27010KT 9999 FEW030 18/12 Q1013 NOSIG "
+        + "LFPG 071230Z 00000KT 0100 FG VV001 01/01 Q1013"
+    )
+    expect run_command("", input: "list\n").stdout == """
+      Read 2 reports, with 0 flagged groups.
+      Type help to see the commands.
+      1  EGLL  071250Z  VFR            -          9999
+      2  LFPG  071230Z  LIFR           100 ft     0100
+
+      """
+  })
+}
+
 test "a visibility in the remarks is explained, and changes no other command" {
   with_desktop(() => {
     copy_text("KJFK 071251Z 27010KT 10SM CLR 18/12 A2992 RMK TWR VIS 1/2")
@@ -150,13 +188,6 @@ test "a visibility in the remarks is explained, and changes no other command" {
       "No report is below that.",
       "No group is flagged.",
     ]
-  })
-}
-
-test "the command line takes only --help" {
-  with_desktop(() => {
-    expect run_command("--help").stdout.contains("usage")
-    expect run_command("reports.txt").exit_code == 2
   })
 }
 
@@ -246,11 +277,18 @@ test "a piped paste has the same limit as the clipboard, whatever ends its lines
   })
 }
 
-test "at a terminal, a paste of several lines is read, and Ctrl-C abandons one" {
+// Starts the program at a terminal, and runs the scene once `paste` is waiting for text.
+fn at_paste_prompt(scene: fn(HostProcess)) {
   with_desktop(() => {
     program = start_command("PAGER=", has_terminal: true)
     press(program, "paste\r", "paste>")
-    press(program, "\u{1b}[200~KJFK 10SM\rKLAX 3SM\r\u{1b}[201~.\r", "Read 2 reports")
+    scene(program)
+  })
+}
+
+test "at a terminal, a paste of several lines is read, and Ctrl-C abandons one" {
+  at_paste_prompt(program => {
+    press(program, bracketed("KJFK 10SM\rKLAX 3SM\r") + ".\r", "Read 2 reports")
     press(program, "paste\rEGLL\r", "paste> EGLL")
     press(program, "\u{3}list\r", "2  KLAX")
     program.type_text("quit\r")
@@ -259,58 +297,21 @@ test "at a terminal, a paste of several lines is read, and Ctrl-C abandons one" 
 }
 
 test "at a terminal, reports that are pasted one at a time stay apart" {
-  with_desktop(() => {
-    program = start_command("PAGER=", has_terminal: true)
-    press(program, "paste\r", "paste>")
-    press(program, "\u{1b}[200~KJFK RMK AO2\r\u{1b}[201~", "AO2")
-    press(program, "\u{1b}[200~KLAX 18/19\r\u{1b}[201~\r.\r", "Read 2 reports, with 1 flagged")
+  at_paste_prompt(program => {
+    press(program, bracketed("KJFK RMK AO2\r"), "AO2")
+    press(program, bracketed("KLAX 18/19\r") + "\r.\r", "Read 2 reports, with 1 flagged")
   })
 }
 
 test "at a terminal that sends a paste as keys, a tab is still a space" {
-  with_desktop(() => {
-    program = start_command("PAGER=", has_terminal: true)
-    press(program, "paste\r", "paste>")
+  at_paste_prompt(program => {
     press(program, "KJFK 1\t1/2SM\r\tBR\r.\r", "Read 1 report, with 0 flagged")
-  })
-}
-
-test "a report that follows another on its line is listed, and found by below" {
-  with_desktop(() => {
-    copy_text("{clear_day} {each("RMK AO2 ", "")}{denver}")
-    expect run_command("", input: "list\nbelow 1000 3SM\n").stdout == """
-      Read 2 reports, with 0 flagged groups.
-      Type help to see the commands.
-      1  KJFK  071251Z  VFR            -          10SM
-      2  KDEN  071253Z  LIFR           200 ft     1/4SM
-      Below:
-      2  KDEN  071253Z  LIFR           200 ft     1/4SM
-
-      """
-  })
-}
-
-test "a report that follows a trend isn't taken for its forecast" {
-  with_desktop(() => {
-    copy_text(
-      "EGLL 071250Z 27010KT 9999 FEW030 18/12 Q1013 NOSIG "
-        + "LFPG 071230Z 00000KT 0100 FG VV001 01/01 Q1013"
-    )
-    expect run_command("", input: "list\n").stdout == """
-      Read 2 reports, with 0 flagged groups.
-      Type help to see the commands.
-      1  EGLL  071250Z  VFR            -          9999
-      2  LFPG  071230Z  LIFR           100 ft     0100
-
-      """
   })
 }
 
 // Sends the text as tmux does, with no marks around it, and waits for the command's answer.
 fn expect_after_keys(text: [u8], command: Str, answers: [Str]) {
-  with_desktop(() => {
-    program = start_command("PAGER=", has_terminal: true)
-    press(program, "paste\r", "paste>")
+  at_paste_prompt(program => {
     program.type_bytes(text)
     program.type_text(".\r{command}\r")
     for answer in answers {
