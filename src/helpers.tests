@@ -1,3 +1,4 @@
+import ./batch
 import ./decode
 import ./group { Reading }
 
@@ -18,6 +19,9 @@ pub fn verdict(text: Str) -> Text {
   if reading is :rejected(problem) { problem.label() } else { describe(reading) }
 }
 
+// The text of each report in what was copied.
+pub fn texts_of(copied: Str) -> List<Text> { batch.parse(copied).map(report => report.text()) }
+
 // Every sequence of one to `max_size` samples, with repeats.
 pub fn sequences<T: Copy + Owned>(samples: [T], max_size: Size) -> List<List<T>> {
   var all = List<List<T>>(), longest: List<List<T>> = [[]]
@@ -30,6 +34,19 @@ pub fn sequences<T: Copy + Owned>(samples: [T], max_size: Size) -> List<List<T>>
 }
 
 expect sequences([1, 2], 2) == [[1], [2], [1, 1], [1, 2], [2, 1], [2, 2]]
+
+// CR LF, a bulletin's CR CR LF, and each character after which Unicode says that a line must break.
+pub const line_ends: List<Text> = [
+  "\r\n",
+  "\r\r\n",
+  "\n",
+  "\u{b}",
+  "\u{c}",
+  "\r",
+  "\u{85}",
+  "\u{2028}",
+  "\u{2029}",
+]
 
 // A terminal that brackets a paste sends these marks around it.
 pub const paste_start = "\u{1b}[200~"
@@ -47,3 +64,22 @@ pub const five_reports = """
   KPHL 071254Z 02010KT 3SM BR OVC010 01/M01 A2975
   KBUF 071254Z 25025KT M1/4SM +SN VV001 M08/M09 A2966
   """
+
+// Reports as stations issue them, each as its heading and the rest.
+pub const issued: List<(Text, Text)> = [
+  (
+    "METAR KBOS 121254Z",
+    "AUTO 27015G25KT 240V300 1 1/2SM R04R/2000V4000FT +TSRA BR BKN008CB 18/17 A2970 RMK AO2 "
+      + "PK WND 28045/1215 WSHFT 1230 FRQ LTGICCG DSNT NW RAB05 SLP132 T01830172 TSNO $",
+  ),
+  (
+    "SPECI KDEN 030417Z",
+    "COR 35022KT 1/4SM +SN BLSN VV005 M08/M09 A2988 RMK AO2 SFC VIS 1/2 CIG 003V008 FZRANO PNO $",
+  ),
+  ("CYYZ 121200Z", "CCA 00000KT 15SM VCSH FEW040 SCT240 07/M01 A3012 RMK SC1CI2 CVCTV CLD EMBD"),
+  (
+    "METAR COR EGLL 010020Z",
+    "VRB02KT 0800 R27L/P1500N FZFG M01/M02 Q1013 RESN WS R27L BECMG TL0130 24010KT SHRA CAVOK",
+  ),
+  ("LFPG 121230Z", "NIL"),
+]
