@@ -1,5 +1,5 @@
 import ./batch
-import ./helpers { issued, line_ends, texts_of }
+import ./helpers { clear_day, issued, line_ends, texts_of }
 
 test "a line that's indented further continues a report" {
   expect texts_of("KJFK 1\r\n   1/2SM RMK\n\tDSNT NW\nKLAX") == ["KJFK 1 1/2SM RMK DSNT NW", "KLAX"]
@@ -26,6 +26,18 @@ test "a stray code doesn't hide the heading after it" {
 test "a remark before the maintenance sign isn't taken for a station" {
   expect texts_of("KBOS 121254Z RMK AO2\n  T01830122 TSNO $")
     == ["KBOS 121254Z RMK AO2 T01830122 TSNO $"]
+}
+
+test "a line takes a code from the report above only if it has a time and a wind for it" {
+  above = "{clear_day} RMK AO2"
+  expect texts_of("{above} KDEN\n  071253Z 00000KT 1/4SM FG")
+    == [above, "KDEN 071253Z 00000KT 1/4SM FG"]
+  expect texts_of("{above} KDEN\n  071253Z 1/4SM FG") == ["{above} KDEN", "071253Z 1/4SM FG"]
+}
+
+test "a visibility that's wrapped between a code and a time keeps them apart" {
+  expect texts_of("{clear_day} KDEN 1\n  11/16SM 071253Z 00000KT")
+    == ["{clear_day} KDEN 1", "11/16SM 071253Z 00000KT"]
 }
 
 test "a report is read the same wherever it's wrapped after its heading" {

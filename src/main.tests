@@ -147,6 +147,48 @@ test "below lists the reports under my minimums, and then the others in doubt" {
   })
 }
 
+test "M is just under a minimum, and P just over" {
+  with_desktop(() => {
+    copy_text(
+      "KJFK 071251Z 27099GP99KT P6SM R04/M0600VP2000FT CLR 18/12 A2992\n"
+        + "KBOS 071254Z 27010KT 6SM CLR 18/12 A2992\n"
+        + "KPHL 071254Z 27010KT M6SM CLR 18/12 A2992"
+    )
+    result = run_command("", input: "below 0 6SM\nbelow 0 7SM\nbelow 0 4800NDV\n")
+    expect result.stderr.starts_with("Usage: below FEET VISIBILITY")
+    expect result.stdout == """
+      Read 3 reports, with 0 flagged groups.
+      Type help to see the commands.
+      Below:
+      3  KPHL  071254Z  unknown        -          M6SM
+      Below:
+      1  KJFK  071251Z  VFR            -          P6SM
+      2  KBOS  071254Z  VFR            -          6SM
+      3  KPHL  071254Z  unknown        -          M6SM
+
+      """
+  })
+}
+
+test "a date line is a report in doubt, and below goes by no runway range or single direction" {
+  with_desktop(() => {
+    copy_text(
+      "2027/01/07 12:51\n{clear_day}\n"
+        + "EHAM 071225Z 27005KT 9999 0400N R18C/0300 BCFG FEW030 05/05 Q1013"
+    )
+    expect run_command("", input: "list\nbelow 1000 3SM\n").stdout == """
+      Read 3 reports, with 2 flagged groups.
+      Type help to see the commands.
+      1  ????  no time  unknown        -          -           2 flagged
+      2  KJFK  071251Z  VFR            -          10SM
+      3  EHAM  071225Z  VFR            -          9999
+      Can't be ruled out:
+      1  ????  no time  unknown        -          -           2 flagged
+
+      """
+  })
+}
+
 test "a report that follows another on its line is listed, and found by below" {
   with_desktop(() => {
     copy_text("{clear_day} {each("RMK AO2 ", "")}{denver}")
@@ -227,6 +269,17 @@ test "a pager that fails doesn't end the session" {
     press(program, "help\r", "list the reports")
     program.type_text("quit\r")
     expect program.wait_for_exit(1s) == 0
+  })
+}
+
+test "with no less, a page is only shown if PAGER is set, even to nothing" {
+  (setting, answer) =
+    each(("", "The pager failed: the pager didn't start"), ("PAGER=", "1  KJFK  071251Z  VFR"))
+  with_desktop(() => {
+    copy_text(clear_day)
+    program = start_command(setting, has_terminal: true)
+    press(program, "list\r", answer)
+    press(program, "help\r", "list the reports")
   })
 }
 
@@ -341,4 +394,13 @@ test "in a paste that arrives as keys, a byte that isn't UTF-8 becomes U+FFFD" {
     "! 2\u{fffd}SM           CORRUPT",
     "! \u{fffd}RA            UNKNOWN",
   ])
+}
+
+test "at the paste prompt, the cursor keys and Ctrl-D edit the line" {
+  keys = each("KJFK 1SM\u{1b}[D\u{1b}[D0\r", "XKJFK 10SM\u{1b}[H\u{4}\r")
+  expect_after_keys(keys, "show", ["Report 1 of 1: KJFK\nKJFK 10SM\n"])
+}
+
+test "at the paste prompt, Ctrl-U is text" {
+  expect_after_keys("KJFK 10SM\u{15}\r", "show", ["! 10SM\u{fffd}          UNKNOWN"])
 }

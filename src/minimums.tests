@@ -14,7 +14,7 @@ test meters {
 
 test "a visibility that a report would flag is refused, and so is any but one plain distance" {
   expect meters(each("3", "800", "11/2SM", "2/4SM", "17SM", "2992", "001 1/2SM", "1 3SM")) is none
-  expect meters(each("M1/4SM", "p6sm", "M1 1/2SM", "4000NE", "9999ndv", "cavok")) is none
+  expect meters(each("M1/4SM", "p6sm", "M1 1/2SM", "4000NE", "9999ndv", "4800NDV", "cavok")) is none
   expect meters(each("////", "////SM", "", "3SM 4SM", "BKN010", "2400 #")) is none
 }
 

@@ -13,17 +13,44 @@ test "a report in the middle of a line starts at its code, or at the type that l
   expect texts_of("{clear_day} {ending} {second}") == ["{clear_day} {ending}", second]
 }
 
+fn flagged_in(copied: Str) -> List<Text> {
+  batch.parse(copied).flat_map(report => report.flagged_groups()).map(group => group.text)
+}
+
 test "a rejected word in the heading of such a report is all that's flagged" {
   second = "KDEN # 071253Z 00000KT 1/4SM FG VV002 M06/M06 A3011"
   copied = "{clear_day} {second}"
   expect texts_of(copied) == [clear_day, second]
-  expect batch.parse(copied).flat_map(report => report.flagged_groups()).map(group => group.text)
-    == ["#"]
+  expect flagged_in(copied) == ["#"]
+}
+
+test "a stray code after a type is the station, except in the remarks" {
+  in_body = "{clear_day} METAR ABCD {denver}"
+  expect texts_of(in_body) == [clear_day, "METAR ABCD {denver}"]
+  expect batch.parse(in_body)[1].station() == "ABCD" and flagged_in(in_body) == ["KDEN"]
+
+  in_remarks = "{clear_day} RMK METAR ABCD {denver}"
+  expect texts_of(in_remarks) == ["{clear_day} RMK METAR ABCD", denver]
+  expect flagged_in(in_remarks).is_empty()
+}
+
+test "what's between a type and a heading is a report of its own if it has a body" {
+  with_body = "{clear_day} METAR ABCD TSRA {denver}"
+  expect texts_of(with_body) == [clear_day, "METAR ABCD TSRA", denver]
+  expect flagged_in(with_body).is_empty()
+
+  type_in_body = "KJFK SPECI TSRA {denver}"
+  expect texts_of(type_in_body) == ["KJFK SPECI TSRA", denver]
+  expect flagged_in(type_in_body) == ["SPECI"]
 }
 
 test "remarks without a code, a sound time and a sound wind start no report" {
-  remarks =
-    each("LAST OBS NEXT 081400Z SLP132", "WIND 1400FT 21020KT", "AO2 KDEN 07125Z 0000KT 1/4SM FG")
+  remarks = each(
+    "LAST OBS NEXT 081400Z SLP132",
+    "WIND 1400FT 21020KT",
+    "AO2 KDEN 07125Z 0000KT 1/4SM FG",
+    "AO2 KDEN 071253Z NIL",
+  )
   text = "{clear_day} RMK {remarks}"
   expect batch.parse(text) == [Report.parse(text)]
 }

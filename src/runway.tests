@@ -6,6 +6,8 @@ test "runway visual ranges" {
     == "Runway range: on runway 27, more than 1,500 meters, not changing"
   expect explained("R36L/M0600V4000FT/U")
     == "Runway range: on runway 36 left, varying from less than 600 to 4,000 feet, improving"
+  expect explained("R04/M0600VP2000FT")
+    == "Runway range: on runway 04, varying from less than 600 to more than 2,000 feet"
   expect explained("R09C/////") == "Runway range: on runway 09 center, not measured"
 }
 

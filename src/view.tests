@@ -158,6 +158,15 @@ test "a whole number and a fraction get a row without their SM, as they were wri
   ]
 }
 
+test "a remark's visibility is in statute miles, whatever remark follows it" {
+  (remark, row) = each(
+    ("1/2 -RA", "TWR VIS 1/2    Visibility   from the control tower, 1/2 statute mile"),
+    ("5 NM", "TWR VIS 5      Visibility   from the control tower, 5 statute miles"),
+  )
+  page = page_of("{clear_day} RMK TWR VIS {remark}")
+  expect page.contains("are only partly decoded") and page.ends_with("  {row}\n")
+}
+
 test "outside the remarks, a whole number and a fraction with no SM are still two groups" {
   page = page_of("KJFK 071251Z 27010KT 1 1/2 BR OVC004 18/17 A2992")
   expect page.contains("! 1              AMBIGUOUS") and page.contains("! 1/2            AMBIGUOUS")
@@ -177,6 +186,8 @@ test "remarks that get no row are still said not to be decoded" {
     "TWR VIS 1 1/2 KM",
     "TWR VIS 1 3/7",
     "TWR VIS 15 1/2",
+    "TWR VIS 2 1 1/2SM",
+    "TWR VIS 2 -RA",
     "SFC VIS 3/7",
     "VIS 2",
   )
