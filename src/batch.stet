@@ -2,6 +2,7 @@
 import ./continuation
 import ./report { Report }
 import ./run_on
+import ./spacing
 import ./tokens
 import ./words
 
@@ -14,7 +15,7 @@ pub fn parse(copied: Str) -> List<Report> {
   claim fails == (copied.size > 1_000_000)
 
   // Every copied word is in a report, once and in order, and the reports have no other words.
-  claim if succeeds { words_in(result) == copied_words(copied) }
+  claim if succeeds { words_in(result) == spacing.copied_words(copied) }
 
   // Rule 10: no report is hidden in another's trend or remarks.
   claim if succeeds {
@@ -22,7 +23,7 @@ pub fn parse(copied: Str) -> List<Report> {
   }
 
   if copied.size > max_bytes { fail TooLong {} }
-  texts = report_texts(with_plain_line_ends(with_plain_spaces(copied.trim_prefix("\u{feff}"))))
+  texts = report_texts(spacing.normalize(copied))
   var reports = List<Report>()
   for at, text in texts {
     invariant words_in(reports) == words_of_all(texts[..at])
@@ -48,43 +49,6 @@ fn reports_in(text: Str) -> List<Report> {
   reports = run_on.divide(whole)
   proof words_of_groups(reports)
   reports
-}
-
-// Text from a web page may have no-break spaces, and a word processor has line breaks of its own.
-fn with_plain_spaces(copied: Str) -> Text {
-  claim result == spaced(copied.chars.remaining())
-
-  var plain = ""
-  for char in copied.chars {
-    invariant plain.bytes + spaced(_rest.chars.remaining()) == spaced(copied.chars.remaining())
-
-    match char {
-      '\n' | '\r' => plain.push_char(char)
-      // The space keeps a CR before it from making a CR LF.
-      _ if is_line_end(char) => plain.add(" \n")
-      else => plain.push_char(if char.is_space() { ' ' } else { char })
-    }
-  }
-
-  plain
-}
-
-pub fn is_line_end(char: Char) -> Bool {
-  char is '\n' | '\r' | '\u{b}' | '\u{c}' | '\u{85}' | '\u{2028}' | '\u{2029}'
-}
-
-// Text from a terminal may end its lines in CR, and a weather bulletin ends them in CR CR LF.
-pub fn with_plain_line_ends(text: Str) -> Text {
-  claim words.of(result) == words.of(text) by {
-    // Each of the three replacements keeps the words.
-    words.of_line_feeds(text, "\r\r\n")
-    words.of_line_feeds(text.bytes.replace("\r\r\n", "\n"), "\r\n")
-
-    // The prover can find the last by itself, but a reader expects it.
-    words.of_line_feeds(text.bytes.replace("\r\r\n", "\n").replace("\r\n", "\n"), "\r")
-  }
-
-  text.replace("\r\r\n", "\n").replace("\r\n", "\n").replace("\r", "\n")
 }
 
 // A report ends at an "=" or with its line, unless the next line is indented further than its
@@ -176,18 +140,6 @@ fn divide_last(edit texts: List<Text>) -> Report {
   }
 
   reports[reports.size - 1]
-}
-
-// The words of a copied text, which any kind of space divides. A byte-order mark isn't part of it.
-pub spec fn copied_words(copied: Str) -> [[u8]] {
-  words.of(spaced(copied.trim_prefix("\u{feff}").chars.remaining()))
-}
-
-spec fn spaced(chars: [Char]) -> [u8] { chars.flat_map(char => plain_form(char)) }
-
-spec fn plain_form(char: Char) -> [u8] {
-  if Int(char) is 11 | 12 | 0x85 | 0x2028 | 0x2029 { return " \n" }
-  if char is '\n' | '\r' or not char.is_space() { "{char}" } else { " " }
 }
 
 pub spec fn words_in(reports: [Report]) -> [[u8]] {

@@ -4,7 +4,7 @@
 import screen_io { ScreenIo }
 import extra/prompt { LineResult }
 import extra/tui
-import ./batch
+import ./spacing
 
 const label = "paste> "
 
@@ -56,7 +56,7 @@ pub fn PasteEditor.read(edit self) -> LineResult {
 
 fn PasteEditor.handle(edit self, event: tui.Event) {
   match event {
-    :paste(text) => @edit_line(:paste(batch.with_plain_line_ends(text)))
+    :paste(text) => @edit_line(:paste(spacing.without_carriage_returns(text)))
     :key(:left | :right | :home | :end | :delete, _) => @edit_line(event)
     :key(:up | :down, _) => _ = @line.move_by_row(event is :key(:down, _), @line_width())
     else => for char in @parser.last_bytes().utf8_lossy().char_list() { @type_char(char) }
@@ -72,7 +72,7 @@ fn PasteEditor.type_char(edit self, char: Char) {
     }
     '\u{4}' => @edit_line(:key(:delete, :plain))
     '\u{8}' | '\u{7f}' => @edit_line(:key(:backspace, :plain))
-    else => if batch.is_line_end(char) { @end_line(char) } else { @edit_line(:paste("{char}")) }
+    else => if spacing.is_line_end(char) { @end_line(char) } else { @edit_line(:paste("{char}")) }
   }
 }
 
@@ -95,7 +95,7 @@ fn PasteEditor.end_line(edit self, ending: Char) {
 }
 
 fn PasteEditor.enter_blank_lines(edit self) {
-  count = batch.with_plain_line_ends(replace(edit @line_ends, "")).char_count()
+  count = spacing.without_carriage_returns(replace(edit @line_ends, "")).char_count()
   if count > 1 { @entries.push_back(:text("\n".repeat(count - 1))) }
 }
 

@@ -3,6 +3,7 @@ import printf
 import ./batch
 import ./command { Refusal, Request }
 import ./report { Report }
+import ./spacing
 import ./view
 
 // `current` is the index of the report that was shown last.
@@ -18,8 +19,8 @@ pub fn Session.load(edit self, copied: Str) -> Text {
   claim if fails { identical(self, old self) }
 
   // Any other text that has a word is accepted, and all of its words are kept, once and in order.
-  claim if copied.size <= 1_000_000 and batch.copied_words(copied).size > 0 { succeeds }
-  claim if succeeds { batch.words_in(@reports) == batch.copied_words(copied) }
+  claim if copied.size <= 1_000_000 and spacing.copied_words(copied).size > 0 { succeeds }
+  claim if succeeds { batch.words_in(@reports) == spacing.copied_words(copied) }
   claim if succeeds { @reports == batch.parse(copied) and @current is none }
 
   reports = batch.parse(copied) catch batch.TooLong(_) { fail too_long() }
