@@ -2,11 +2,8 @@
 part proofs/continuation
 
 import ./decode { Section }
+import ./heading_clue { Clue, clue }
 import ./report { Report }
-
-// What a group says about a heading. Each group is judged by itself, since one that's rejected in
-// the report above, such as a stray code, mustn't hide a heading that comes after it.
-pub type Clue = nothing | report_type | station | time | automated | missing | wind | other
 
 // Returns how many of the line's groups belong to the report above. The rest start a new one.
 pub fn carried_over(line: [Text]) -> Size {
@@ -15,26 +12,15 @@ pub fn carried_over(line: [Text]) -> Size {
   claim result == carried(line.map(text => clue(text)))
 
   clues = line.map(text => clue(text))
-  end = clues.find_where(each => each is not :nothing | :report_type | :station) else clues.size
+  end = clues.find_where(each => each is not :correction_or_rejected | :report_type | :station)
+    else clues.size
   has_heading = match clues.get(end) {
     some(:time) => true
-    some(:automated | :missing | :wind) => clues[..end].has(:station)
+    some(:auto | :nil | :wind) => clues[..end].has(:station)
     else => false
   }
 
   if has_heading { 0 } else { clues[..end].find(:report_type) else line.size }
-}
-
-pub fn clue(text: Str) -> Clue {
-  match decode.read_group(text, :heading) {
-    :rejected(_) | :accepted(:correction, _) => :nothing
-    :accepted(:report_type, _) => :report_type
-    :accepted(:station, _) => :station
-    :accepted(:time, _) => :time
-    :accepted(:status, _) => if text == "AUTO" { :automated } else { :missing }
-    :accepted(:wind, _) => :wind
-    :accepted(_, _) => :other
-  }
 }
 
 // Rule 3, for a group that stays with the report above and is rejected there, in whatever section:
@@ -70,14 +56,14 @@ pub proof fn rejected_below_moves_no_other(line: [Text], at: Size, below: Report
   rejected_late(below, at - start)
 }
 
-spec fn decides(clue: Clue) -> Bool { clue is :time | :automated | :missing | :wind | :other }
+spec fn decides(clue: Clue) -> Bool { clue is :time | :auto | :nil | :wind | :other }
 
 // The claims' own account of where a line is divided.
 spec fn carried(clues: [Clue]) -> Int {
   end = clues.find_where(each => decides(each)) else clues.size
   if end < clues.size
       and (clues[end] == :time
-        or (clues[end] is :automated | :missing | :wind and clues[..end].has(:station))) {
+        or (clues[end] is :auto | :nil | :wind and clues[..end].has(:station))) {
     0
   } else {
     clues[..end].find(:report_type) else clues.size

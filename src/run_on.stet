@@ -1,9 +1,9 @@
 // Finds the reports that follow one another with no line end or "=" between them.
 part proofs/run_on
 
-import ./continuation { Clue, clue }
 import ./group { Group }
 import ./heading
+import ./heading_clue { Clue, clue }
 import ./report { Report }
 
 // Starts a new report at each sound heading that comes after this one's own.
@@ -88,11 +88,11 @@ fn station_for(groups: [Group], time: Size) -> Size? {
   }
 
   code = try groups[..time].find_last_where(group => {
-    clue(group.text) is not :nothing | :report_type | :automated
+    clue(group.text) is not :correction_or_rejected | :report_type | :auto
   })
 
   wind = try groups[time + 1..].first_where(group => {
-    clue(group.text) is not :nothing | :report_type | :automated | :station
+    clue(group.text) is not :correction_or_rejected | :report_type | :auto | :station
   })
 
   if clue(groups[code].text) == :station and clue(wind.text) == :wind { code } else { none }
@@ -110,7 +110,7 @@ fn size_before_heading(above: Report) -> Size? {
 
   // By rule 3, a code that's rejected here doesn't come between the type and the station.
   last = above.groups.find_last_where(group => match clue(group.text) {
-    :nothing => false
+    :correction_or_rejected => false
     :station => not group.is_flagged()
     else => true
   })
@@ -140,10 +140,10 @@ spec fn is_heading(clues: [Clue], code: Int, time: Int) -> Bool {
   0 <= code < time < clues.size
     and clues[code] == :station
     and clues[time] == :time
-    and (every at in code + 1..time { clues[at] is :nothing | :report_type | :automated })
+    and (every at in code + 1..time { clues[at] is :correction_or_rejected | :report_type | :auto })
     and any wind in time + 1..clues.size {
       clues[wind] == :wind and every at in time + 1..wind {
-        clues[at] is :nothing | :report_type | :automated | :station
+        clues[at] is :correction_or_rejected | :report_type | :auto | :station
       }
     }
 }

@@ -6,10 +6,13 @@ proof fn rejected_late(report: Report, at: Int) {
   require 0 <= at < report.groups.size and report.groups[at].is_flagged()
   require every n in 0..=at { clue(report.groups[n].text) returns _ }
   claim not decides(clue(report.groups[at].text))
-  claim clue(report.groups[at].text) == :nothing
-    or any n in 0..at { clue(report.groups[n].text) is not :nothing | :report_type }
+  claim clue(report.groups[at].text) == :correction_or_rejected or any n in 0..at {
+    clue(report.groups[n].text) is not :correction_or_rejected | :report_type
+  }
 
-  if every n in 0..at { clue(report.groups[n].text) is :nothing | :report_type } {
+  if every n in 0..at {
+    clue(report.groups[n].text) is :correction_or_rejected | :report_type
+  } {
     still_in_heading(report, at)
   }
 }
@@ -17,7 +20,10 @@ proof fn rejected_late(report: Report, at: Int) {
 proof fn still_in_heading(report: Report, at: Int) {
   require 0 <= at < report.groups.size
   require every n in 0..=at { clue(report.groups[n].text) returns _ }
-  require every n in 0..at { clue(report.groups[n].text) is :nothing | :report_type }
+  require every n in 0..at {
+    clue(report.groups[n].text) is :correction_or_rejected | :report_type
+  }
+
   claim every n in 0..=at {
     report.groups[n].reading == decode.read_group(report.groups[n].text, :heading)
   }
