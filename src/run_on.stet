@@ -15,42 +15,49 @@ pub fn divide(take whole: Report) -> List<Report> {
   // Rule 10: none has a sound heading in its trend or remarks.
   claim every report in result { not hides_report(report.groups) }
 
-  spec all = clues(whole.groups)
   var reports = List<Report>(), start = 0
-  var searched = heading_end(whole) else whole.groups.size
-  for time in searched..whole.groups.size {
-    invariant start <= searched <= time
-    invariant every report in reports { not hides_report(report.groups) }
-    invariant every earlier in start..time { not is_hidden(all, start, earlier) }
-    invariant (every at in 0..searched { all[at] != :other }) or all[searched - 1] == :time
-    invariant reports.flat_map(report => texts(report.groups)) == texts(whole.groups[..start])
+  while report_ended_by_heading(whole, start) is some(report) {
+    decreases whole.groups.size - start
+    invariant start <= whole.groups.size
+    invariant reports.flat_map(each => texts(each.groups)) == texts(whole.groups[..start])
+    invariant every each in reports { not hides_report(each.groups) }
 
-    prove clues(whole.groups[searched..]) == all[searched..]
-    proof heading_in_part(all, searched, all.size)
-    code = searched + (station_for(whole.groups[searched..], time - searched) else continue)
-    searched = time + 1
-    while size_before_heading(whole.part(start, code)) is some(size) {
-      invariant start <= code
-      invariant every report in reports { not hides_report(report.groups) }
-      invariant every earlier in start..time { not is_hidden(all, start, earlier) }
-      invariant reports.flat_map(report => texts(report.groups)) == texts(whole.groups[..start])
-
-      proof part_hides_none(whole, start, start + size, whole.part(start, start + size))
-      reports.push(whole.part(start, start + size))
-      start += size
-    }
-
-    prove every at in start..code {
-      whole.part(start, code).groups[at - start].text == whole.groups[at].text
-    }
-
-    prove every at in start..code { all[at] != :other }
+    start += report.groups.size
+    reports.push(report)
   }
 
   last = if start == 0 { whole } else { whole.part(start, whole.groups.size) }
-  proof part_hides_none(old whole, start, all.size, last)
+  proof part_hides_none(old whole, start, (old whole).groups.size, last)
   reports.push(last)
   reports
+}
+
+// Returns the report that starts here, unless it runs to the end of the passage.
+fn report_ended_by_heading(whole: Report, start: Size) -> Report? {
+  require start <= whole.groups.size
+  claim if result is some(report) {
+    start < start + report.groups.size <= whole.groups.size
+      and texts(report.groups) == texts(whole.groups[start..start + report.groups.size])
+      and not hides_report(report.groups)
+  }
+
+  claim if result is none {
+    every time in start..whole.groups.size { not is_hidden(clues(whole.groups), start, time) }
+  }
+
+  // Most passages are one report, whose own heading isn't worth looking at.
+  first = if start == 0 { (try heading_end(whole)) + 1 } else { start }
+  for time in first..whole.groups.size {
+    invariant every earlier in start..time { not is_hidden(clues(whole.groups), start, earlier) }
+
+    proof headings_from(whole.groups, start)
+    code = start + (station_for(whole.groups[start..], time - start) else continue)
+    report = report_before_heading(whole.part(start, code)) else continue
+    proof part_hides_none(whole, start, start + report.groups.size, report)
+    return report
+  }
+
+  none
 }
 
 // Whether the line has the time and wind of a sound heading whose code is in the report above.
@@ -98,12 +105,18 @@ fn station_for(groups: [Group], time: Size) -> Size? {
   if clue(groups[code].text) == :station and clue(wind.text) == :wind { code } else { none }
 }
 
-// Takes the groups before a sound heading's code, and returns how many of them make a report: all
-// but any METAR or SPECI that leads the code. Returns none if they're all part of the heading.
-fn size_before_heading(above: Report) -> Size? {
-  claim if result is some(size) { size <= above.groups.size }
+// Takes the groups before a sound heading's code, and returns the report that they make. Returns
+// none if they're all part of that heading.
+//
+// A METAR or SPECI that leads the code is left for the next report. That may yet end at the same
+// heading, as METAR ABCD TSRA does before KDEN, since TSRA is only accepted once ABCD is a station.
+fn report_before_heading(take above: Report) -> Report? {
+  claim if result is some(report) {
+    report.groups.size > 0 and texts(report.groups).is_prefix_of(texts((old above).groups))
+  }
+
   claim if result is none {
-    every group in above.groups { clue(group.text) != :other }
+    every group in (old above).groups { clue(group.text) != :other }
   }
 
   end = try heading_end(above)
@@ -115,8 +128,11 @@ fn size_before_heading(above: Report) -> Size? {
     else => true
   })
 
-  if last is some(at) and at > end and clue(above.groups[at].text) == :report_type { return at }
-  above.groups.size
+  if last is some(at) and at > end and clue(above.groups[at].text) == :report_type {
+    return above.part(0, at)
+  }
+
+  above
 }
 
 pub spec fn texts(groups: [Group]) -> [Text] { groups.map(group => group.text) }

@@ -18,6 +18,20 @@ proof fn heading_in_part(all: [Clue], start: Int, end: Int) {
   }
 }
 
+proof fn headings_from(groups: [Group], start: Int) {
+  require 0 <= start <= groups.size
+  claim every time in start..groups.size {
+    every code in start..time {
+      is_heading(clues(groups), code, time)
+        == is_heading(clues(groups[start..]), code - start, time - start)
+    }
+  }
+
+  prove clues(groups[start..]) == clues(groups)[start..]
+
+  heading_in_part(clues(groups), start, groups.size)
+}
+
 proof fn part_hides_none(whole: Report, start: Int, end: Int, part: Report) {
   require 0 <= start <= end <= whole.groups.size
   require texts(part.groups) == texts(whole.groups[start..end])
