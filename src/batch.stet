@@ -1,4 +1,9 @@
-// Splits a block of copied text into reports.
+// Splits a block of copied text into reports. Where each one starts is decided in three steps:
+// 1. spacing makes every kind of space and line end plain.
+// 2. `passages` cuts the text at each "=" and line end, except where a line is indented. There
+//    continuation decides how much of the line belongs to the passage above.
+// 3. run_on divides each passage that's several reports run together.
+// A passage is read as if it were one report, as it usually is, and so it's kept as a Report.
 import ./continuation
 import ./report { Report }
 import ./run_on
@@ -23,49 +28,35 @@ pub fn parse(copied: Str) -> List<Report> {
   }
 
   if copied.size > max_bytes { fail TooLong {} }
-  texts = report_texts(spacing.normalize(copied))
   var reports = List<Report>()
-  for at, text in texts {
-    invariant words_in(reports) == words_of_all(texts[..at])
+  found = passages(spacing.normalize(copied))
+  spec all = found
+  for at, passage in take found {
+    invariant words_in(reports) == words_in(all[..at])
 
-    reports.append(reports_in(text))
+    divided = run_on.divide(passage)
+    proof words_of_groups(divided)
+    reports.append(divided)
   }
 
   reports
 }
 
-// One text may be several reports that were run together.
-fn reports_in(text: Str) -> List<Report> {
-  claim words_in(result) == words.of(text)
-  claim not result.is_empty()
-  claim every report in result { not run_on.hides_report(report.groups) }
-
-  whole = Report.parse(text)
-  prove report_words(whole) == words.of(text) by {
-    words.of_respaced(text)
-    words.of_joined(whole.groups.map(group => group.text))
-  }
-
-  reports = run_on.divide(whole)
-  proof words_of_groups(reports)
-  reports
-}
-
-// A report ends at an "=" or with its line, unless the next line is indented further than its
+// A passage ends at an "=" or with its line, unless the next line is indented further than its
 // first.
-fn report_texts(text: Str) -> List<Text> {
-  claim words_of_all(result) == words.of(text)
+fn passages(text: Str) -> List<Report> {
+  claim words_in(result) == words.of(text)
 
-  var texts = List<Text>()
-  var open_indent: Int? = none  // The indent of the last report, while a line could continue it.
+  var found = List<Report>()
+  var open_indent: Int? = none  // The indent of the last passage, while a line could continue it.
   lines = text.split('\n').list()
   for row, line in lines {
-    invariant words_of_all(texts) == words_of_all(lines[..row])
+    invariant words_in(found) == words_of_all(lines[..row])
 
     indent = line.size - line.trim_start().size
     pieces = line.split('=').list()
     for at, piece in pieces {
-      invariant words_of_all(texts) == words_of_all(lines[..row]) + words_of_all(pieces[..at])
+      invariant words_in(found) == words_of_all(lines[..row]) + words_of_all(pieces[..at])
 
       if at > 0 or piece.is_blank() { open_indent = none }
       if piece.is_blank() {
@@ -75,9 +66,9 @@ fn report_texts(text: Str) -> List<Text> {
 
       // A selection often leaves out the first line's indent, so an indent alone isn't enough.
       if open_indent is some(first) and indent > first {
-        if continue_report(edit texts, piece) { open_indent = indent }
+        if continue_passage(edit found, piece) { open_indent = indent }
       } else {
-        texts.push(piece)
+        found.push(start_passage(piece))
         open_indent = indent
       }
     }
@@ -86,60 +77,42 @@ fn report_texts(text: Str) -> List<Text> {
   }
 
   proof words.of_parts(text, '\n')
-  texts
+  found
 }
 
-// Adds an indented line to the last report, as far as any heading. Returns true if there was one.
-fn continue_report(edit texts: List<Text>, line: Str) -> Bool {
-  require not texts.is_empty()
-  claim words_of_all(texts) == words_of_all(old texts) + words.of(line)
-  claim not texts.is_empty()
-
-  groups = tokens.split(line)
-  var carried = continuation.carried_over(groups)
-
-  // A line that starts with a time isn't a report of its own if its code ends the line above.
-  if carried == 0 and run_on.finishes_heading(divide_last(edit texts), line) {
-    carried = groups.size
+fn start_passage(text: Str) -> Report {
+  claim report_words(result) == words.of(text) by {
+    words.of_respaced(text)
+    words.of_joined(result.groups.map(group => group.text))
   }
 
-  above = groups[..carried].join(" ")
-  below = groups[carried..].join(" ")
-  prove words.of(above) + words.of(below) == words.of(line) by {
+  Report.parse(text)
+}
+
+// Adds an indented line to the last passage, as far as any heading of its own, which starts a new
+// one. Returns true if it did.
+fn continue_passage(edit found: List<Report>, line: Str) -> Bool {
+  require not found.is_empty()
+  claim words_in(found) == words_in(old found) + words.of(line)
+  claim not found.is_empty()
+
+  var above = tokens.split(line)
+  prove words_of_all(above) == words.of(line) by {
     words.of_respaced(line)
-    words.of_joined(groups)
-    words.of_joined(groups[..carried])
-    words.of_joined(groups[carried..])
+    words.of_joined(above)
   }
 
-  last = texts.size - 1
-  proof words.around(texts[last], ' ', above)
-  prove words_of_all(texts) == words_of_all(texts[..last]) + words.of(texts[last])
-  texts[last].add(" {above}")
-  prove words_of_all(texts) == words_of_all(texts[..last]) + words.of(texts[last])
-  prove words_of_all(texts) == words_of_all(old texts) + words.of(above)
-  if carried < groups.size { texts.push(below) }
-  carried < groups.size
-}
+  last = found.size - 1
+  below = above.split_off(continuation.carried_over(found[last], above))
+  prove words_in(found) == words_in(found[..last]) + report_words(found[last])
+  proof words.of_joined(run_on.texts(found[last].groups) + above)
+  found[last].add_line(above)
+  proof words.of_joined(run_on.texts(found[last].groups))
+  prove words_in(found) == words_in(found[..last]) + report_words(found[last])
+  if below.is_empty() { return false }
 
-// Gives each report in the last text a text of its own, so that later lines don't read it again.
-// Returns the last of them.
-fn divide_last(edit texts: List<Text>) -> Report {
-  require not texts.is_empty()
-  claim words_of_all(texts) == words_of_all(old texts)
-  claim not texts.is_empty()
-
-  reports = reports_in(texts.remove(texts.size - 1))
-  for at, report in reports {
-    invariant words_of_all(texts)
-      == words_of_all((old texts)[..(old texts).size - 1]) + words_in(reports[..at])
-    invariant at == 0 or not texts.is_empty()
-
-    proof words.of_joined(report.groups.map(group => group.text))
-    texts.push(report.text())
-  }
-
-  reports[reports.size - 1]
+  found.push(Report.of(below))
+  true
 }
 
 pub spec fn words_in(reports: [Report]) -> [[u8]] {

@@ -1,12 +1,25 @@
-// Decides whether an indented line continues the report above it, or starts one of its own.
+// Decides whether an indented line continues the passage above it, or starts one of its own.
 part proofs/continuation
 
 import ./decode { Section }
 import ./heading_clue { Clue, clue }
 import ./report { Report }
+import ./run_on
+import ./tokens
 
-// Returns how many of the line's groups belong to the report above. The rest start a new one.
-pub fn carried_over(line: [Text]) -> Size {
+// Returns how many of the line's groups belong to the passage above. The rest start a new one.
+pub fn carried_over(above: Report, line: [Text]) -> Size {
+  proved require tokens.is_split(line)
+  claim result <= line.size
+
+  size = before_own_heading(line)
+
+  // What looks like the line's own heading may be the end of one that was wrapped after its code.
+  if size == 0 and run_on.finishes_heading(above, line) { line.size } else { size }
+}
+
+// Going by the line alone, returns how many groups come before its heading, or all if it has none.
+pub fn before_own_heading(line: [Text]) -> Size {
   claim result <= line.size
   claim every text in line { clue(text) returns _ }
   claim result == carried(line.map(text => clue(text)))
@@ -31,10 +44,10 @@ pub proof fn rejected_above_moves_no_other(
   section: Section,
   shorter: [Text],
 ) {
-  require at < carried_over(line) and decode.read_group(line[at], section) is :rejected(_)
+  require at < before_own_heading(line) and decode.read_group(line[at], section) is :rejected(_)
   require shorter == line.without(at)
 
-  claim carried_over(shorter) == carried_over(line) - 1
+  claim before_own_heading(shorter) == before_own_heading(line) - 1
 
   spec clues = line.map(text => clue(text))
   prove shorter.map(text => clue(text)) == clues.without(at)
@@ -42,15 +55,15 @@ pub proof fn rejected_above_moves_no_other(
 
 // The same, for a group that's rejected in the report that the line starts.
 pub proof fn rejected_below_moves_no_other(line: [Text], at: Size, below: Report, shorter: [Text]) {
-  require carried_over(line) <= at < line.size
-  require line[carried_over(line)..=at].is_prefix_of(below.groups.map(group => group.text))
-  require below.groups[at - carried_over(line)].is_flagged()
+  require before_own_heading(line) <= at < line.size
+  require line[before_own_heading(line)..=at].is_prefix_of(below.groups.map(group => group.text))
+  require below.groups[at - before_own_heading(line)].is_flagged()
   require shorter == line.without(at)
 
-  claim carried_over(shorter) == carried_over(line)
+  claim before_own_heading(shorter) == before_own_heading(line)
 
   spec clues = line.map(text => clue(text))
-  spec start = carried_over(line)
+  spec start = before_own_heading(line)
   prove shorter.map(text => clue(text)) == clues.without(at)
   prove every n in start..=at { below.groups[n - start].text == line[n] }
   rejected_late(below, at - start)

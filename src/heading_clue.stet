@@ -3,12 +3,12 @@
 import ./decode
 
 pub type Clue =
-  | report_type  // METAR or SPECI
-  | station      // any code that could only be a station's, even a stray one
-  | time
-  | auto  // AUTO
-  | nil   // NIL, which says that the report is missing
-  | wind
+  | report_type             // METAR or SPECI
+  | station                 // any code that could only be a station's, even a stray one
+  | time                    // a sound one
+  | auto                    // AUTO
+  | nil                     // NIL, which says that the report is missing
+  | wind                    // any that's sound, even /////KT or 240V300
   | correction_or_rejected  // Either may be anywhere in a heading, so it says nothing.
   | other                   // any other sound group, which no heading has
 

@@ -6,7 +6,8 @@ import ./group { Group, Kind }
 import ./heading
 import ./tokens
 
-pub type Report { pub readonly groups: List<Group> }
+// `section` is the one that a further group would be read in.
+pub type Report { pub readonly groups: List<Group>, section: Section }
   // Words are only ever joined as a whole number and a fraction, and those two always are.
   claim every group in @groups {
     not group.text.has(' ') or tokens.is_split_visibility(group.text)
@@ -17,11 +18,45 @@ pub type Report { pub readonly groups: List<Group> }
 
   // A group's reading depends on its own text and on the accepted groups before it, and no others.
   claim is_read_in_order(@groups)
+  claim @section == section_after(accepted(@groups))
 
 pub fn Report.parse(text: Str) -> Report {
   claim result.groups.map(group => group.text).join(" ") == text.words().list().join(" ")
 
-  Report { groups: read_groups(tokens.split(text)) }
+  Report.of(tokens.split(text))
+}
+
+// Reads a report from the texts of its groups.
+pub fn Report.of(take texts: List<Text>) -> Report {
+  proved require tokens.is_split(texts)
+  claim result.groups.map(group => group.text) == old texts
+
+  var groups = List<Group>(), section = Section.heading
+  read_groups(texts, edit groups, edit section)
+  Report { groups, section }
+}
+
+// Reads on into the next line of a wrapped report, given the texts of its groups.
+pub fn Report.add_line(edit self, take texts: List<Text>) {
+  proved require tokens.is_split(texts)
+  claim @groups.map(group => group.text).join(" ")
+    == ((old @groups).map(group => group.text) + old texts).join(" ")
+
+  if @groups.last() is some(whole)
+      and edit texts.first() is some(fraction)
+      and tokens.belong_together(whole.text, fraction) {
+    proof join_absorbs_space(
+      @groups[..@groups.size - 1].map(group => group.text),
+      whole.text,
+      old texts,
+    )
+
+    // A whole number by itself starts no section, so it can be read again with its fraction.
+    fraction = "{whole.text} {fraction}"
+    _ = @groups.pop()
+  }
+
+  read_groups(texts, edit @groups, edit @section)
 }
 
 // Reads some of the groups afresh, as a report of their own.
@@ -29,7 +64,7 @@ pub fn Report.part(self, start: Size, end: Size) -> Report {
   require start <= end <= @groups.size
   claim result.groups.map(group => group.text) == @groups[start..end].map(group => group.text)
 
-  Report { groups: read_groups(@groups[start..end].map(group => group.text)) }
+  Report.of(@groups[start..end].map(group => group.text))
 }
 
 pub fn Report.text(self) -> Text { @groups.map(group => group.text).join(" ") }
@@ -53,20 +88,21 @@ pub fn Report.flagged_groups(self) -> List<Group> {
   @groups.filter(group => group.is_flagged())
 }
 
-fn read_groups(texts: [Text]) -> List<Group> {
-  claim result.map(group => group.text) == texts
-  claim is_read_in_order(result)
+// Adds a group for each text, and moves the section on.
+fn read_groups(take texts: List<Text>, edit groups: List<Group>, edit section: Section) {
+  proved require is_read_in_order(groups) and section == section_after(accepted(groups))
+  claim groups.map(group => group.text) == (old groups).map(group => group.text) + old texts
+  claim is_read_in_order(groups) and section == section_after(accepted(groups))
 
-  var groups = List<Group>(), section = Section.heading
-  for text in texts {
+  groups.reserve(texts.size)
+  for text in take texts {
     invariant section == section_after(accepted(groups))
 
-    group = Group { text, reading: decode.read_group(text, section) }
+    reading = decode.read_group(text, section)
+    group = Group { text, reading }
     section = next_section(section, group)
     groups.push(group)
   }
-
-  groups
 }
 
 fn next_section(section: Section, group: Group) -> Section {

@@ -79,13 +79,27 @@ table Sample | text: Str {
   noise      | "#"
 }
 
+// Unlike `parse`, this neither splits nor joins any of the texts.
+fn read_as_they_are(texts: [Text]) -> List<Group> {
+  var groups = List<Group>(), section = Section.heading
+  read_groups(texts, edit groups, edit section)
+  groups
+}
+
 test "the other groups are read as if a rejected one weren't there" (samples: List<Sample>) {
   groups = Report.parse(samples.map(sample => sample.text).join(" ")).groups
   for at, group in groups {
     if not group.is_flagged() { continue }
     others = groups[..at] + groups[at + 1..]
-    expect read_groups(others.map(other => other.text)) == others
+    expect read_as_they_are(others.map(other => other.text)) == others
   }
+}
+
+test "a report is read the same a line at a time" (lines: List<List<Sample>>) {
+  texts = lines.map(line => line.map(sample => sample.text).join(" "))
+  var report = Report.parse("")
+  for text in texts { report.add_line(tokens.split(text)) }
+  expect report == Report.parse(texts.join(" "))
 }
 
 const sound_reports: List<Text> = [
@@ -104,7 +118,7 @@ test "damage to one observed group changes no other" (position: u16, damage: Cha
 
   var texts = groups.map(group => group.text)
   texts[at].insert(Int(position) / groups.size % (texts[at].size + 1), "{damage}")
-  damaged = read_groups(texts)
+  damaged = read_as_they_are(texts)
   if damaged[at].is_flagged() {
     expect damaged[..at] == groups[..at] and damaged[at + 1..] == groups[at + 1..]
   }

@@ -1,10 +1,12 @@
-// Finds the reports that follow one another with no line end or "=" between them.
+// Finds the reports that follow one another in a passage, with no line end or "=" between them.
+// Each starts at a sound heading: a station code, a time and a wind.
 part proofs/run_on
 
 import ./group { Group }
 import ./heading
 import ./heading_clue { Clue, clue }
 import ./report { Report }
+import ./tokens
 
 // Starts a new report at each sound heading that comes after this one's own.
 pub fn divide(take whole: Report) -> List<Report> {
@@ -60,49 +62,87 @@ fn report_ended_by_heading(whole: Report, start: Size) -> Report? {
   none
 }
 
-// Whether the line has the time and wind of a sound heading whose code is in the report above.
-pub fn finishes_heading(above: Report, line: Str) -> Bool {
-  searched = heading_end(above) else return false
-  groups = Report.parse("{above.text()} {line}").groups
-  for time in above.groups.size..groups.size {
-    if station_for(groups[searched..], time - searched) is some(code) {
-      return searched + code < above.groups.size
-    }
-  }
+// Whether the line has the time and wind of a sound heading whose code is in the passage above, so
+// that `divide` would start a report there.
+pub fn finishes_heading(above: Report, line: [Text]) -> Bool {
+  proved require tokens.is_split(line)
 
-  false
+  code = last_code(above.groups) else return false
+
+  // This looks from the end, so that a long passage isn't searched again for each of its lines.
+  if above.groups[..code].find_last_where(group => ends_heading(group)) is none { return false }
+
+  var joined = above.part(code, above.groups.size)
+  joined.add_line(line)
+  time = joined.groups.find_where(group => is_time(group)) else return false
+  station_for(joined.groups, time) == 0
 }
 
-// Finds the accepted group that ends a report's own heading.
+// Finds the group that ends a report's own heading.
 fn heading_end(report: Report) -> Size? {
   claim if result is some(end) { end < report.groups.size }
   claim every at in 0..(result else report.groups.size) { clue(report.groups[at].text) != :other }
 
-  report.groups.find_where(
-    group => group.kind() is not none | some(:report_type | :correction | :station)
-  )
+  report.groups.find_where(group => ends_heading(group))
 }
 
-// If this is the time of a sound heading, returns where its station code is. A type is rejected
-// after the code, and another code after the time, so by rule 3 they're passed over too.
+fn ends_heading(group: Group) -> Bool {
+  group.kind() is not none | some(:report_type | :correction | :station)
+}
+
+// If this is the time of a sound heading, returns where its station code is.
 fn station_for(groups: [Group], time: Size) -> Size? {
   require time < groups.size
   claim every code in 0..time { (result == code) == is_heading(clues(groups), code, time) }
 
+  prove clues(groups[time + 1..]) == clues(groups)[time + 1..]
+  if is_time(groups[time]) and starts_with_wind(groups[time + 1..]) {
+    last_code(groups[..time])
+  } else {
+    none
+  }
+}
+
+fn is_time(group: Group) -> Bool {
   // The first test saves reading nearly every group a second time.
-  if not heading.looks_like_time(groups[time].text) or clue(groups[time].text) != :time {
-    return none
+  heading.looks_like_time(group.text) and clue(group.text) == :time
+}
+
+// Finds the code that a time after these groups would belong to. A type is rejected after the code,
+// so by rule 3 it's passed over too.
+fn last_code(groups: [Group]) -> Size? {
+  claim if result is some(code) { code < groups.size }
+  claim every code in 0..groups.size {
+    (result == code)
+      == (clue(groups[code].text) == :station and every at in code + 1..groups.size {
+        clue(groups[at].text) is :correction_or_rejected | :report_type | :auto
+      })
   }
 
-  code = try groups[..time].find_last_where(group => {
-    clue(group.text) is not :correction_or_rejected | :report_type | :auto
-  })
+  for at, group in reverse groups {
+    match clue(group.text) {
+      :station => return at
+      :correction_or_rejected | :report_type | :auto => {}
+      :time | :nil | :wind | :other => return none
+    }
+  }
 
-  wind = try groups[time + 1..].first_where(group => {
-    clue(group.text) is not :correction_or_rejected | :report_type | :auto | :station
-  })
+  none
+}
 
-  if clue(groups[code].text) == :station and clue(wind.text) == :wind { code } else { none }
+// Takes the groups after a time. A type or a code is rejected there, and so is passed over.
+fn starts_with_wind(groups: [Group]) -> Bool {
+  claim result == has_wind(clues(groups), 0)
+
+  for group in groups {
+    match clue(group.text) {
+      :wind => return true
+      :correction_or_rejected | :report_type | :auto | :station => {}
+      :time | :nil | :other => return false
+    }
+  }
+
+  false
 }
 
 // Takes the groups before a sound heading's code, and returns the report that they make. Returns
@@ -157,9 +197,13 @@ spec fn is_heading(clues: [Clue], code: Int, time: Int) -> Bool {
     and clues[code] == :station
     and clues[time] == :time
     and (every at in code + 1..time { clues[at] is :correction_or_rejected | :report_type | :auto })
-    and any wind in time + 1..clues.size {
-      clues[wind] == :wind and every at in time + 1..wind {
-        clues[at] is :correction_or_rejected | :report_type | :auto | :station
-      }
+    and has_wind(clues, time + 1)
+}
+
+spec fn has_wind(clues: [Clue], start: Int) -> Bool {
+  0 <= start and any wind in start..clues.size {
+    clues[wind] == :wind and every at in start..wind {
+      clues[at] is :correction_or_rejected | :report_type | :auto | :station
     }
+  }
 }

@@ -21,7 +21,9 @@ pub fn Session.load(edit self, copied: Str) -> Text {
   // Any other text that has a word is accepted, and all of its words are kept, once and in order.
   claim if copied.size <= 1_000_000 and spacing.copied_words(copied).size > 0 { succeeds }
   claim if succeeds { batch.words_in(@reports) == spacing.copied_words(copied) }
-  claim if succeeds { @reports == batch.parse(copied) and @current is none }
+  claim if succeeds {
+    batch.parse(copied) returns _ and @reports == batch.parse(copied) and @current is none
+  }
 
   reports = batch.parse(copied) catch batch.TooLong(_) { fail too_long() }
   if reports.is_empty() {
