@@ -1,12 +1,13 @@
 // What a report says of flying conditions: its ceiling, visibility and flight category, and whether
 // they're in doubt.
 import ./cloud
+import ./distance { Distance }
 import ./group { Group }
 import ./report { Report, later_groups_change_no_earlier }
-import ./visibility { Distance, meters_per_mile }
+import ./visibility { Measurement, meters_per_mile }
 
 // A visibility group as it was written, and what it measured.
-pub data Visibility { text: Text, distance: Distance }
+pub data Visibility { text: Text, measured: Measurement }
 
 // Why the weather may be worse than the ceiling and the visibility say.
 pub type Doubt =
@@ -67,12 +68,14 @@ pub fn Conditions.category(self) -> Str {
 
 pub fn Conditions.is_below(self, feet: Int, meters: u32) -> Bool {
   (@ceiling is some(ceiling) and ceiling < feet)
-    or (@visibility is some(seen) and seen.distance.tenths() < Distance { meters }.tenths())
+    or (@visibility is some(seen)
+      and seen.measured.meters.tenths() < Distance { length: meters }.tenths())
 }
 
 fn Conditions.is_at_or_below(self, feet: Int, meters: u32) -> Bool {
   (@ceiling is some(ceiling) and ceiling <= feet)
-    or (@visibility is some(seen) and seen.distance.tenths() <= Distance { meters }.tenths())
+    or (@visibility is some(seen)
+      and seen.measured.meters.tenths() <= Distance { length: meters }.tenths())
 }
 
 fn before_trend_and_remarks(groups: [Group]) -> [Group] {
@@ -90,8 +93,8 @@ fn lowest_ceiling(observation: [Group]) -> Int? {
 fn lowest_visibility(observation: [Group]) -> Visibility? {
   claim is_lowest_visibility(result, observation)
 
-  measured = observation.filter_map(group => visibility_of(group))
-  measured.min_by(each => (each.distance.has_direction, each.distance.tenths()))
+  all = observation.filter_map(group => visibility_of(group))
+  all.min_by(each => (each.measured.has_direction, each.measured.meters.tenths()))
 }
 
 fn ceiling_of(group: Group) -> Int? {
@@ -100,7 +103,7 @@ fn ceiling_of(group: Group) -> Int? {
 
 fn visibility_of(group: Group) -> Visibility? {
   if group.kind() != :visibility { return none }
-  Visibility { text: group.text, distance: try visibility.measure(group.text) }
+  Visibility { text: group.text, measured: try visibility.measure(group.text) }
 }
 
 // `after` starts at the temperature or pressure that ended the observation, and is empty if none
@@ -129,7 +132,7 @@ fn doubt_about(group: Group) -> Doubt? {
     :rejected(_) => :flagged(group.text)
     :accepted(:visibility, _) => match visibility.measure(group.text) {
       none => :unmeasured_visibility(group.text)
-      some(distance) if distance.bound == :under => :open_ended_visibility(group.text)
+      some(measured) if measured.meters.bound == :under => :open_ended_visibility(group.text)
       some(_) => none
     }
     :accepted(:cloud, _) if cloud.may_hide_ceiling(group.text) => :unmeasured_cloud(group.text)
@@ -168,7 +171,7 @@ pub spec fn gives_ceiling(group: Group) -> Int? {
   if group.reading is :accepted(:cloud, _) { cloud.ceiling(group.text) } else { none }
 }
 
-pub spec fn gives_distance(group: Group) -> Distance? {
+pub spec fn gives_distance(group: Group) -> Measurement? {
   if group.reading is :accepted(:visibility, _) { visibility.measure(group.text) } else { none }
 }
 
@@ -182,12 +185,12 @@ spec fn is_lowest_ceiling(ceiling: Int?, observation: [Group]) -> Bool {
 spec fn is_lowest_visibility(found: Visibility?, observation: [Group]) -> Bool {
   lowest = found else return every group in observation { gives_distance(group) is none }
   (any group in observation {
-    group.text == lowest.text and gives_distance(group) == lowest.distance
+    group.text == lowest.text and gives_distance(group) == lowest.measured
   })
     and every group in observation {
       if gives_distance(group) is some(other) {
-        if other.has_direction == lowest.distance.has_direction {
-          in_tenths(lowest.distance) <= in_tenths(other)
+        if other.has_direction == lowest.measured.has_direction {
+          in_tenths(lowest.measured.meters) <= in_tenths(other.meters)
         } else {
           other.has_direction
         }
@@ -196,7 +199,7 @@ spec fn is_lowest_visibility(found: Visibility?, observation: [Group]) -> Bool {
 }
 
 pub spec fn in_tenths(distance: Distance) -> Int {
-  10 * distance.meters + match distance.bound {
+  10 * distance.length + match distance.bound {
     :under => -1
     :exact => 0
     :over => 1
@@ -227,13 +230,13 @@ spec fn is_visibility_or_cloud(group: Group) -> Bool {
 spec fn is_at_fault(group: Group) -> Bool {
   group.reading is :rejected(_)
     or (group.reading is :accepted(:visibility, _)
-      and gives_distance(group)?.bound is none | some(:under))
+      and gives_distance(group)?.meters.bound is none | some(:under))
     or (group.reading is :accepted(:cloud, _) and cloud.may_hide_ceiling(group.text))
 }
 
 spec fn category_for(found: Conditions) -> [u8] {
   feet = found.ceiling else 100_000
-  tenths = if found.visibility is some(seen) { in_tenths(seen.distance) } else { 1_000_000 }
+  tenths = if found.visibility is some(seen) { in_tenths(seen.measured.meters) } else { 1_000_000 }
   is_sure = found.doubt is none
   if feet < 500 or tenths < 16_000 { return "LIFR" }
   if feet < 1000 or tenths < 48_000 {

@@ -16,10 +16,10 @@ pub fn Minimums.parse(feet: Str, distance: Str) -> Minimums? {
   [group] = tokens.split(distance.upper_ascii()) else return none
   if decode.read_group(group, :body) is not :accepted(:visibility, _) { return none }
   measured = try visibility.measure(group)
-  is_plain = measured.bound == :exact
+  is_plain = measured.meters.bound == :exact
     and not (measured.has_direction or group.ends_with("NDV") or group == "CAVOK")
   if not is_plain { return none }
-  Minimums { feet: try Feet.of(try feet.parse_digits(10)), meters: measured.meters }
+  Minimums { feet: try Feet.of(try feet.parse_digits(10)), meters: measured.meters.length }
 }
 
 // The indexes of the reports that are below the minimums, and of the others that are in doubt.
@@ -58,8 +58,8 @@ pub spec fn is_under(report: Report, minimums: Minimums) -> Bool {
 
   any group in observation {
     (conditions.gives_ceiling(group) is some(feet) and feet < minimums.feet)
-      or (conditions.gives_distance(group) is some(distance)
-        and conditions.in_tenths(distance) < 10 * minimums.meters
-        and not (distance.has_direction and has_overall))
+      or (conditions.gives_distance(group) is some(measured)
+        and conditions.in_tenths(measured.meters) < 10 * minimums.meters
+        and not (measured.has_direction and has_overall))
   }
 }

@@ -1,7 +1,8 @@
 // Finds the visibilities that a report gives in its remarks, such as TWR VIS 1/2.
+import ./distance { Distance }
 import ./group { Group }
 import ./tokens
-import ./visibility { Distance, meters_per_mile }
+import ./visibility { meters_per_mile }
 
 const max_miles = 15
 
@@ -61,8 +62,8 @@ fn explain_distance(distance: Str) -> Text? {
   group = "{distance.trim_suffix("SM")}SM"
   meaning = visibility.explain(group) catch _ { return none }
   measured = try visibility.measure(group)
-  limit = Distance { meters: max_miles * meters_per_mile }
-  if measured.tenths() <= limit.tenths() { meaning } else { none }
+  limit = Distance { length: max_miles * meters_per_mile }
+  if measured.meters.tenths() <= limit.tenths() { meaning } else { none }
 }
 
 // Rule 9: the 1 of "1 1/2" or "1 V 2" mustn't be passed off as the whole distance.

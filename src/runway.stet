@@ -1,5 +1,6 @@
 // Runway visual range groups, such as R04R/2000V4000FT.
 import ./digits
+import ./distance { Distance, split_bound }
 import ./group { Problem }
 
 const malformed = "a runway visual range is R, a runway, a slash and four digits, as in R04R/2000FT"
@@ -38,7 +39,7 @@ fn explain_range(field: Str) -> Text {
   (distances, last) = match range.trim_suffix("FT").cut('V') {
     (only, none) => {
       distance = parse_distance(only)
-      (distance.text(), distance)
+      (in_words(distance), distance)
     }
     (first, some(second)) => {
       low = parse_distance(first)
@@ -47,43 +48,34 @@ fn explain_range(field: Str) -> Text {
         fail Problem.corrupt("the lowest range is above the highest")
       }
 
-      ("varying from {low.text()} to {high.text()}", high)
+      ("varying from {in_words(low)} to {in_words(high)}", high)
     }
   }
 
-  "{distances} {unit_words(range.ends_with("FT"), last.value)}{tendency?.clause else ""}"
+  "{distances} {unit_words(range.ends_with("FT"), last.length)}{tendency?.clause else ""}"
 }
 
-table unit_words(is_in_feet: Bool, count: Size) -> Str {
+table unit_words(is_in_feet: Bool, count: u32) -> Str {
   true  | 1 => "foot"
   true  | _ => "feet"
   false | 1 => "meter"
   false | _ => "meters"
 }
 
-// A bound puts the real distance a little below or above its number, which `tenths` stands for.
-table Bound | code: Str | words: Str   | tenths: Int {
-  under     | "M"       | "less than " | -1
-  over      | "P"       | "more than " | 1
-  exact     | ""        | ""           | 0
-}
-
-type Distance { bound: Bound, value: Size }
-
 fn parse_distance(field: Str) -> Distance {
   claim if succeeds {
     is_distance(field) and result.tenths() == digits.tenths_with_bound(field)
   }
 
-  bound = [Bound.under, Bound.over].first_where(each => field.starts_with(each.code)) else :exact
-  value = digits.exactly(4, field.trim_prefix(bound.code)) else fail Problem.corrupt(malformed)
-  if bound == :under and value == 0 { fail Problem.corrupt("a range can't be less than 0") }
-  Distance { bound, value }
+  (bound, number) = split_bound(field)
+  length = digits.exactly(4, number) else fail Problem.corrupt(malformed)
+  if bound == :under and length == 0 { fail Problem.corrupt("a range can't be less than 0") }
+  Distance { length: u32(length), bound }
 }
 
-fn Distance.tenths(self) -> Int { 10 * @value + @bound.tenths }
-
-fn Distance.text(self) -> Text { "{@bound.words}{@value.with_commas()}" }
+fn in_words(distance: Distance) -> Text {
+  "{distance.bound.words}{Int(distance.length).with_commas()}"
+}
 
 table Tendency | code: Str | clause: Str {
   up           | "U"       | ", improving"

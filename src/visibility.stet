@@ -1,5 +1,6 @@
 // Visibility groups in statute miles, such as 1 1/2SM, or in meters, such as 0800.
 import ./digits
+import ./distance { Distance, split_bound }
 import ./group { Problem }
 
 const malformed = "a visibility in miles is a number, a fraction, or one of each as in 1 1/2SM"
@@ -30,13 +31,12 @@ pub fn explain(text: Str) -> Text? {
 }
 
 fn explain_miles(field: Str) -> Text {
-  if field.strip_prefix("M") is some(bound) {
-    if bound.parse_digits(10) == 0 { fail Problem.corrupt("a visibility can't be less than 0") }
-    return "less than {distance_in_miles(bound)}"
+  (bound, miles) = split_bound(field)
+  if bound == :under and miles.parse_digits(10) == 0 {
+    fail Problem.corrupt("a visibility can't be less than 0")
   }
 
-  if field.strip_prefix("P") is some(bound) { return "more than {distance_in_miles(bound)}" }
-  distance_in_miles(field)
+  "{bound.words}{distance_in_miles(miles)}"
 }
 
 fn distance_in_miles(field: Str) -> Text {
@@ -138,39 +138,26 @@ table direction_clause(suffix: Str) -> Str? {
 // For comparing visibilities, a mile is rounded to a whole number of meters in each sixteenth.
 pub const meters_per_mile = 1600
 
-// M is just under its number, and P just over.
-pub table Bound | tenths: Int {
-  under         | -1
-  exact         | 0
-  over          | 1
-}
-
-pub data Distance { meters: u32, bound: Bound = :exact, has_direction: Bool = false }
-
-// Counts in tenths of a meter, so as to put M1SM, 1SM and P1SM in order.
-pub fn Distance.tenths(self) -> Int { 10 * Int(@meters) + @bound.tenths }
+pub data Measurement { meters: Distance, has_direction: Bool = false }
 
 // Returns what an accepted visibility group measured, or none if it measured nothing.
-pub fn measure(text: Str) -> Distance? {
-  claim if text == "CAVOK" { result == Distance { meters: 10_000 } }
-  claim if is_sound(text) { (result is none) == (text is "////" | "////SM") }
-  claim if is_sound(text) and result is some(distance) { spells(text, distance) }
-
-  if text.strip_suffix("SM") is some(field) {
-    bound: Bound = match field.get(0) {
-      some('M') => :under
-      some('P') => :over
-      else => :exact
-    }
-
-    miles = if bound == :exact { field } else { field[1..] }
-    return Distance { meters: try miles_in_meters(miles), bound }
+pub fn measure(text: Str) -> Measurement? {
+  claim if text == "CAVOK" {
+    result == Measurement { meters: Distance { length: 10_000 } }
   }
 
-  if text == "CAVOK" { return Distance { meters: 10_000 } }
+  claim if is_sound(text) { (result is none) == (text is "////" | "////SM") }
+  claim if is_sound(text) and result is some(measured) { spells(text, measured) }
+
+  if text.strip_suffix("SM") is some(field) {
+    (bound, miles) = split_bound(field)
+    return Measurement { meters: Distance { length: try miles_in_meters(miles), bound } }
+  }
+
+  if text == "CAVOK" { return Measurement { meters: Distance { length: 10_000 } } }
   meters = try digits.exactly(4, try text.slice(0, 4))
-  Distance {
-    meters: if meters == 9999 { 10_000 } else { u32(meters) },
+  Measurement {
+    meters: Distance { length: if meters == 9999 { 10_000 } else { u32(meters) } },
     has_direction: text[4..] is not "" | "NDV",
   }
 }
@@ -247,17 +234,18 @@ spec fn is_meters(field: [u8]) -> Bool {
 }
 
 // The claims' own account of the distance that a sound group spells.
-spec fn spells(text: [u8], distance: Distance) -> Bool {
+spec fn spells(text: [u8], measured: Measurement) -> Bool {
+  distance = measured.meters
   if text.ends_with("SM") {
     miles = text[if text[0] is 'M' | 'P' { 1 } else { 0 }..text.size - 2]
-    distance.meters == 100 * sixteenths(miles)
+    distance.length == 100 * sixteenths(miles)
       and (distance.bound == :under) == (text[0] == 'M')
       and (distance.bound == :over) == (text[0] == 'P')
-      and not distance.has_direction
+      and not measured.has_direction
   } else {
-    distance.meters == (if text[..4] == "9999" { 10_000 } else { digits.value(text[..4]) })
+    distance.length == (if text[..4] == "9999" { 10_000 } else { digits.value(text[..4]) })
       and distance.bound == :exact
-      and distance.has_direction == (text.size is 5 | 6)
+      and measured.has_direction == (text.size is 5 | 6)
   }
 }
 

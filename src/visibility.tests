@@ -1,3 +1,4 @@
+import ./distance { Bound }
 import ./helpers { explained, verdict }
 
 test "visibility in miles" {
@@ -186,19 +187,22 @@ test "the reason for every rejected visibility gives its numbers" {
   }
 }
 
+fn measurement(meters: Int, bound: Bound = :exact, has_direction: Bool = false) -> Measurement {
+  Measurement { meters: Distance { length: u32(meters), bound }, has_direction }
+}
+
 test "every visibility in miles is measured, at 1,600 meters to the mile" {
   (prefix, bound) = each(("", Bound.exact), ("M", Bound.under), ("P", Bound.over))
   for (numeral, miles) in numerals(3) {
-    expect measure("{prefix}{numeral}SM") == Distance { meters: u32(1600 * miles), bound }
+    expect measure("{prefix}{numeral}SM") == measurement(1600 * miles, bound)
   }
 
   for sixteenths in 1..16 {
     factor = sixteenths.gcd(16)
     fraction = "{sixteenths / factor}/{16 / factor}SM"
-    expect measure("{prefix}{fraction}") == Distance { meters: u32(100 * sixteenths), bound }
+    expect measure("{prefix}{fraction}") == measurement(100 * sixteenths, bound)
     for (numeral, miles) in numerals(2) {
-      expect measure("{numeral} {fraction}")
-        == Distance { meters: u32(1600 * miles + 100 * sixteenths) }
+      expect measure("{numeral} {fraction}") == measurement(1600 * miles + 100 * sixteenths)
     }
   }
 }
@@ -208,18 +212,19 @@ test "every visibility in meters is measured, and NDV isn't a direction" {
   has_direction = suffix.size is 1 | 2
   for meters in 0..=9000 by 50 {
     expect measure("{meters.zero_pad(4)}{suffix}")
-      == Distance { meters: u32(meters), has_direction }
+      == measurement(meters, has_direction: has_direction)
   }
 
-  expect measure("9999{suffix}") == Distance { meters: 10_000, has_direction }
+  expect measure("9999{suffix}") == measurement(10_000, has_direction: has_direction)
 }
 
 test "CAVOK is 10,000 meters, and slashes measure nothing" {
-  expect measure("CAVOK") == Distance { meters: 10_000 }
+  expect measure("CAVOK") == measurement(10_000)
   expect measure(each("////", "////SM")) is none
 }
 
 test "M is just under its number, and P just over" {
-  rising = ["1500", "M1SM", "1SM", "P1SM", "1700"].filter_map(text => measure(text)?.tenths())
+  rising =
+    ["1500", "M1SM", "1SM", "P1SM", "1700"].filter_map(text => measure(text)?.meters.tenths())
   expect rising == [15_000, 15_999, 16_000, 16_001, 17_000]
 }
