@@ -15,11 +15,10 @@ pub data Minimums { feet: Feet, meters: u32 }
 pub fn Minimums.parse(feet: Str, distance: Str) -> Minimums? {
   [group] = tokens.split(distance.upper_ascii()) else return none
   if decode.read_group(group, :body) is not :accepted(:visibility, _) { return none }
-  measured = try visibility.measure(group)
-  is_plain = measured.meters.bound == :exact
-    and not (measured.has_direction or group.ends_with("NDV") or group == "CAVOK")
-  if not is_plain { return none }
-  Minimums { feet: try Feet.of(try feet.parse_digits(10)), meters: measured.meters.length }
+  Minimums {
+    feet: try Feet.of(try feet.parse_digits(10)),
+    meters: try visibility.plain_meters(group),
+  }
 }
 
 // The indexes of the reports that are below the minimums, and of the others that are in doubt.

@@ -2,7 +2,7 @@
 import ./distance { Distance }
 import ./group { Group }
 import ./tokens
-import ./visibility { meters_per_mile }
+import ./visibility { Miles, meters_per_mile }
 
 const max_miles = 15
 
@@ -59,11 +59,10 @@ table place_of(source: Str) -> Str? {
 fn explain_distance(distance: Str) -> Text? {
   claim if result is not none { is_up_to_15_miles(distance) }
 
-  group = "{distance.trim_suffix("SM")}SM"
-  meaning = visibility.explain(group) catch _ { return none }
-  measured = try visibility.measure(group)
+  miles = try Miles.parse(distance.trim_suffix("SM"))
   limit = Distance { length: max_miles * meters_per_mile }
-  if measured.meters.tenths() <= limit.tenths() { meaning } else { none }
+  if (try miles.in_meters()).tenths() > limit.tenths() { return none }
+  miles.explain() catch _ { none }
 }
 
 // Rule 9: the 1 of "1 1/2" or "1 V 2" mustn't be passed off as the whole distance.

@@ -1,15 +1,42 @@
 // Visibility groups in statute miles, such as 1 1/2SM, or in meters, such as 0800.
 import ./digits
-import ./distance { Distance, split_bound }
+import ./distance { Bound, Distance, split_bound }
 import ./group { Problem }
 
 const malformed = "a visibility in miles is a number, a fraction, or one of each as in 1 1/2SM"
 
+// For comparing visibilities, a mile is rounded to a whole number of meters in each sixteenth.
+pub const meters_per_mile = 1600
+
+// A group that's been taken apart, but not checked. Its words and its measurement both come from
+// these parts, so that they can't disagree.
+type Parts = unmeasured | miles(Miles) | meters(u16, Direction)
+
+table Direction | code: Str | clause: Str {
+  overall       | ""        | ""
+  not_told      | "NDV"     | ", from a sensor that can't tell directions apart"
+  north         | "N"       | " to the north"
+  northeast     | "NE"      | " to the northeast"
+  east          | "E"       | " to the east"
+  southeast     | "SE"      | " to the southeast"
+  south         | "S"       | " to the south"
+  southwest     | "SW"      | " to the southwest"
+  west          | "W"       | " to the west"
+  northwest     | "NW"      | " to the northwest"
+}
+
+fn parse(text: Str) -> Parts? {
+  if text is "////" | "////SM" { return :unmeasured }
+  if text.strip_suffix("SM") is some(field) {
+    return :miles(Miles.parse(field) else fail Problem.corrupt(malformed))
+  }
+
+  meters = try digits.exactly(4, try text.slice(0, 4))
+  :meters(u16(meters), try Direction.all.first_where(each => each.code == text[4..]))
+}
+
 pub fn explain(text: Str) -> Text? {
   claim if succeeds and result is not none { is_sound(text) }
-
-  if text is "////" | "////SM" { return "not measured" }
-  if text.strip_suffix("SM") is some(field) { return explain_miles(field) }
 
   if text.size <= 2 and text.parse_digits(10) is some(whole) {
     fail Problem.ambiguous(
@@ -25,58 +52,161 @@ pub fn explain(text: Str) -> Text? {
     )
   }
 
-  meters = try digits.exactly(4, try text.slice(0, 4))
-  toward = try direction_clause(text[4..])
-  explain_meters(meters) + toward
+  match try parse(text) {
+    :unmeasured => "not measured"
+    :miles(miles) => miles.explain()
+    :meters(meters, direction) => explain_meters(meters) + direction.clause
+  }
 }
 
-fn explain_miles(field: Str) -> Text {
-  (bound, miles) = split_bound(field)
-  if bound == :under and miles.parse_digits(10) == 0 {
+fn explain_meters(meters: Int) -> Text {
+  if meters == 9999 { return "10 kilometers or more" }
+  if meters == 0 { return "less than 50 meters" }
+
+  step = if meters < 800 { 50 } else if meters < 5000 { 100 } else { 1000 }
+  if meters % step != 0 {
+    fail Problem.ambiguous(
+      "a visibility in meters that's off its step of {step}",
+      "a pressure or a time that lost its letter",
+    )
+  }
+
+  "{meters.with_commas()} meters"
+}
+
+pub data Measurement { meters: Distance, has_direction: Bool = false }
+
+// Returns what an accepted visibility group measured, or none if it measured nothing.
+pub fn measure(text: Str) -> Measurement? {
+  claim if text == "CAVOK" {
+    result == Measurement { meters: Distance { length: 10_000 } }
+  }
+
+  claim if is_sound(text) { (result is none) == (text is "////" | "////SM") }
+  claim if is_sound(text) and result is some(measured) { spells(text, measured) }
+
+  if text == "CAVOK" { return Measurement { meters: Distance { length: 10_000 } } }
+  parts = try (parse(text) catch _ { return none })
+  parts.measure()
+}
+
+// Returns the meters in an accepted group, unless it has M, P, a direction or NDV, or no number.
+pub fn plain_meters(text: Str) -> u32? {
+  parts = try (parse(text) catch _ { return none })
+  if parts is :miles(Miles { bound: :exact, .. }) | :meters(_, :overall) {
+    parts.measure()?.meters.length
+  } else {
+    none
+  }
+}
+
+fn Parts.measure(self) -> Measurement? {
+  match self {
+    :unmeasured => none
+    :miles(miles) => Measurement { meters: try miles.in_meters() }
+    :meters(meters, direction) => Measurement {
+      meters: Distance { length: if meters == 9999 { 10_000 } else { u32(meters) } },
+      has_direction: direction is not :overall | :not_told,
+    }
+  }
+}
+
+// A distance in statute miles, such as M1/4 or 1 1/2. `written` is the number's own text.
+pub type Miles { bound: Bound, number: Number, written: Str }
+  claim parse_number(@written) == @number
+
+type Number = whole(Int) | fraction(Fraction) | mixed(Int, Fraction)
+
+// Takes a distance with no SM. It's `explain` that checks whether reports use it.
+pub fn Miles.parse(field: Str) -> Miles? {
+  (bound, written) = split_bound(field)
+  Miles { bound, number: try parse_number(written), written }
+}
+
+fn parse_number(field: Str) -> Number? {
+  claim if is_miles(field) {
+    result is some(number)
+      and number.in_meters() is some(meters)
+      and meters == 100 * sixteenths(field)
+  }
+
+  if field.cut(' ') is (whole, some(fraction)) {
+    return :mixed(try whole.parse_digits(10), try parse_fraction(fraction))
+  }
+
+  if parse_fraction(field) is some(fraction) { return :fraction(fraction) }
+  :whole(try field.parse_digits(10))
+}
+
+pub fn Miles.explain(self) -> Text {
+  if @bound == :under and @number is :whole(0) {
     fail Problem.corrupt("a visibility can't be less than 0")
   }
 
-  "{bound.words}{distance_in_miles(miles)}"
+  "{@bound.words}{explain_number(@number, @written)}"
 }
 
-fn distance_in_miles(field: Str) -> Text {
-  claim if succeeds { is_miles(field) }
+fn explain_number(number: Number, written: Str) -> Text {
+  proved require parse_number(written) == number
+  claim if succeeds { is_miles(written) }
 
-  if field.cut(' ') is (first, some(second)) {
-    whole = first.parse_digits(10) else fail Problem.corrupt(malformed)
-    fraction = parse_fraction(second) else fail Problem.corrupt(malformed)
-    miles = "{whole} {fraction.checked_text()}"
-    if whole >= 15 { fail not_in_fives(miles) }
-    return "{miles} statute miles"
-  }
-
-  if parse_fraction(field) is some(fraction) {
-    // In 11/2SM, the space may have been lost from 1 1/2SM.
-    if fraction.top >= 10 and parse_fraction(field[1..]) is some(part) and part.is_reportable() {
-      fail Problem.ambiguous(
-        "{field[..1]} {field[1..]} miles with the space lost",
-        "the fraction {field}",
-      )
+  match number {
+    :whole(miles) => {
+      if written.size > 3 { fail Problem.corrupt(malformed) }
+      if miles > 15 and miles % 5 != 0 { fail not_in_fives("{miles}") }
+      miles.with_noun("statute mile", "statute miles")
     }
+    :fraction(fraction) => {
+      // In 11/2SM, the space may have been lost from 1 1/2SM.
+      if fraction.top >= 10
+          and parse_fraction(written[1..]) is some(part)
+          and part.is_reportable() {
+        fail Problem.ambiguous(
+          "{written[..1]} {written[1..]} miles with the space lost",
+          "the fraction {written}",
+        )
+      }
 
-    return "{fraction.checked_text()} statute mile"
+      "{fraction.checked_text()} statute mile"
+    }
+    :mixed(whole, fraction) => {
+      miles = "{whole} {fraction.checked_text()}"
+      if whole >= 15 { fail not_in_fives(miles) }
+      "{miles} statute miles"
+    }
   }
-
-  if field.size > 3 { fail Problem.corrupt(malformed) }
-  miles = field.parse_digits(10) else fail Problem.corrupt(malformed)
-  if miles > 15 and miles % 5 != 0 { fail not_in_fives("{miles}") }
-  miles.with_noun("statute mile", "statute miles")
 }
 
 fn not_in_fives(miles: Str) -> Problem {
   :corrupt("above 15 miles, visibility is given in fives, and {miles} isn't one")
 }
 
+// This is only none for a distance that `explain` refuses.
+pub fn Miles.in_meters(self) -> Distance? {
+  Distance { length: try @number.in_meters(), bound: @bound }
+}
+
+fn Number.in_meters(self) -> u32? {
+  match self {
+    :whole(miles) => whole_in_meters(miles)
+    :fraction(fraction) => fraction.in_meters()
+    :mixed(whole, fraction) => (try whole_in_meters(whole)) + (try fraction.in_meters())
+  }
+}
+
+fn whole_in_meters(miles: Int) -> u32? { u32(try u16.of(miles)) * meters_per_mile }
+
 type Fraction { top: Int, bottom: Int }
 
 fn parse_fraction(field: Str) -> Fraction? {
   claim if result is some(fraction) and fraction.is_reportable() {
     is_fraction(field) and (fraction.top < 10) == (field[1] == '/')
+  }
+
+  claim if is_fraction(field) {
+    result is some(fraction)
+      and fraction.in_meters() is some(meters)
+      and meters == 100 * fraction_in_sixteenths(field)
   }
 
   (top, some(bottom)) = field.cut('/') else return none
@@ -106,85 +236,8 @@ fn Fraction.checked_text(self) -> Text {
   text
 }
 
-fn explain_meters(meters: Int) -> Text {
-  if meters == 9999 { return "10 kilometers or more" }
-  if meters == 0 { return "less than 50 meters" }
-
-  step = if meters < 800 { 50 } else if meters < 5000 { 100 } else { 1000 }
-  if meters % step != 0 {
-    fail Problem.ambiguous(
-      "a visibility in meters that's off its step of {step}",
-      "a pressure or a time that lost its letter",
-    )
-  }
-
-  "{meters.with_commas()} meters"
-}
-
-table direction_clause(suffix: Str) -> Str? {
-  ""    => ""
-  "NDV" => ", from a sensor that can't tell directions apart"
-  "N"   => " to the north"
-  "NE"  => " to the northeast"
-  "E"   => " to the east"
-  "SE"  => " to the southeast"
-  "S"   => " to the south"
-  "SW"  => " to the southwest"
-  "W"   => " to the west"
-  "NW"  => " to the northwest"
-  else  => none
-}
-
-// For comparing visibilities, a mile is rounded to a whole number of meters in each sixteenth.
-pub const meters_per_mile = 1600
-
-pub data Measurement { meters: Distance, has_direction: Bool = false }
-
-// Returns what an accepted visibility group measured, or none if it measured nothing.
-pub fn measure(text: Str) -> Measurement? {
-  claim if text == "CAVOK" {
-    result == Measurement { meters: Distance { length: 10_000 } }
-  }
-
-  claim if is_sound(text) { (result is none) == (text is "////" | "////SM") }
-  claim if is_sound(text) and result is some(measured) { spells(text, measured) }
-
-  if text.strip_suffix("SM") is some(field) {
-    (bound, miles) = split_bound(field)
-    return Measurement { meters: Distance { length: try miles_in_meters(miles), bound } }
-  }
-
-  if text == "CAVOK" { return Measurement { meters: Distance { length: 10_000 } } }
-  meters = try digits.exactly(4, try text.slice(0, 4))
-  Measurement {
-    meters: Distance { length: if meters == 9999 { 10_000 } else { u32(meters) } },
-    has_direction: text[4..] is not "" | "NDV",
-  }
-}
-
-fn miles_in_meters(field: Str) -> u32? {
-  claim if is_miles(field) { result is some(meters) and meters == 100 * sixteenths(field) }
-
-  if field.cut(' ') is (whole, some(fraction)) {
-    return (try whole_in_meters(whole)) + (try fraction_in_meters(fraction))
-  }
-
-  whole_in_meters(field) else fraction_in_meters(field)
-}
-
-fn whole_in_meters(field: Str) -> u32? {
-  miles = try u16.of(try field.parse_digits(10))
-  u32(miles) * meters_per_mile
-}
-
-fn fraction_in_meters(field: Str) -> u32? {
-  claim if is_fraction(field) {
-    result is some(meters) and meters == 100 * fraction_in_sixteenths(field)
-  }
-
-  fraction = try parse_fraction(field)
-  if not fraction.is_reportable() { return none }
-  u32(fraction.top * meters_per_mile / fraction.bottom)
+fn Fraction.in_meters(self) -> u32? {
+  if @is_reportable() { u32(@top * meters_per_mile / @bottom) } else { none }
 }
 
 pub spec fn is_sound(text: [u8]) -> Bool {
