@@ -29,14 +29,14 @@ fn visibility_at_start(groups: [Group]) -> Remark? {
   [source, keyword, first, ..] = groups else return none
   if source.kind() != :remark or keyword.text != "VIS" { return none }
 
-  // By rule 2, 1 1/2SM is one group and 1 1/2 is two.
+  // By rule 2, 1 1/2SM is one group, but 1 1/2 is two.
   if groups.get(3) is some(second)
-      and tokens.belong_together(first.text, "{second.text}SM")
-      and spell_out(source.text, "{first.text} {second.text}", groups[4..]) is some(remark) {
-    return remark
+      and tokens.is_mixed_number(first.text, second.text)
+      and not is_slashed_remark(second.text) {
+    spell_out(source.text, "{first.text} {second.text}", groups[4..])
+  } else {
+    spell_out(source.text, first.text, groups[3..])
   }
-
-  spell_out(source.text, first.text, groups[3..])
 }
 
 fn spell_out(source: Str, distance: Str, after: [Group]) -> Remark? {
@@ -68,8 +68,14 @@ fn explain_distance(distance: Str) -> Text? {
 // Rule 9: the 1 of "1 1/2" or "1 V 2" mustn't be passed off as the whole distance.
 fn may_continue(distance: Str, next: Str) -> Bool {
   if may_be_other_end(next) { return true }
+
+  // Without its SM, the distance may be metric.
   if distance.ends_with("SM") { return false }
-  next is "M" | "KM" or (not distance.has('/') and (not is_in_code(next) or may_be_fraction(next)))
+  if next is "M" | "KM" { return true }
+
+  // Only a whole number can have a fraction still to come.
+  if distance.has('/') { return false }
+  has_stray_character(next) or may_be_fraction(next)
 }
 
 // The rest of a distance that varies, such as V2 or VP6.
@@ -79,21 +85,22 @@ fn may_be_other_end(word: Str) -> Bool {
   end.is_empty() or number.get(0) is some('0'..='9')
 }
 
-// A word with any other character, such as ½ or km, isn't known to be the next remark.
-fn is_in_code(word: Str) -> Bool {
-  word.bytes.all(byte => byte is 'A'..='Z' | '0'..='9' | '/' | '$')
+// A word such as ½ or km has a character that no remark would, so it may be a fraction or a unit.
+fn has_stray_character(word: Str) -> Bool {
+  word.bytes.any(byte => byte is not 'A'..='Z' | '0'..='9' | '/' | '$')
 }
 
-// One half is enough to go by, since the other may be damaged or varying.
+// Either side of the slash is enough to go by, since the other may be damaged or varying.
 fn may_be_fraction(word: Str) -> Bool {
+  if is_slashed_remark(word) { return false }
   (top, some(after)) = word.cut('/') else return false
   bottom = after.bytes[..after.bytes.find_where(byte => not byte.is_digit()) else after.size]
-  (top.bytes.all(byte => byte.is_digit()) or bottom is "2" | "4" | "8" | "16")
-    and not is_coded_data(word)
+  top.bytes.all(byte => byte.is_digit()) or bottom is "2" | "4" | "8" | "16"
 }
 
-// A snow depth such as 4/021, cloud types such as 8/57/, or missing data such as 6////.
-fn is_coded_data(word: Str) -> Bool {
+// These only look like fractions: a snow depth such as 4/021, cloud types such as 8/57/, and
+// missing data such as 6////.
+fn is_slashed_remark(word: Str) -> Bool {
   if word.ends_with("///") { return true }
   (kind, some(code)) = word.cut('/') else return false
   kind is "4" | "8" and code.size == 3 and code.bytes.all(byte => byte.is_digit() or byte == '/')

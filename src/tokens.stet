@@ -25,16 +25,20 @@ pub fn split(report: Str) -> List<Text> {
   tokens
 }
 
-// A longer number is a visibility in meters or a damaged group, and mustn't swallow the fraction.
 pub fn belong_together(whole: Str, fraction: Str) -> Bool {
   claim result == is_whole_and_fraction(whole, fraction)
 
-  whole.size <= 2 and is_number(whole) and is_fraction_of_a_mile(fraction)
+  fraction.strip_suffix("SM") is some(bare) and is_mixed_number(whole, bare)
 }
 
-fn is_fraction_of_a_mile(word: Str) -> Bool {
-  fraction = word.strip_suffix("SM") else return false
-  (top, some(bottom)) = fraction.cut('/') else return false
+// Whether the words are a whole number and a fraction with no unit, as in 1 1/2. A longer number is
+// a visibility in meters or a damaged group, and mustn't swallow the fraction.
+pub fn is_mixed_number(whole: Str, fraction: Str) -> Bool {
+  whole.size <= 2 and is_number(whole) and is_fraction(fraction)
+}
+
+fn is_fraction(word: Str) -> Bool {
+  (top, some(bottom)) = word.cut('/') else return false
   is_number(top) and is_number(bottom)
 }
 
