@@ -104,7 +104,7 @@ table keyword(text: Str) -> Reading? {
   "$"                              => :accepted(:maintenance, "the station's equipment needs maintenance")
   "NIL"                            => :accepted(:status, "the report is missing")
   "CAVOK"                          => :accepted(:visibility, cavok_meaning)
-  "RMK"                            => :accepted(:remarks_start, "the rest is remarks, which aren't decoded")
+  "RMK"                            => :accepted(:remarks_start, "the rest is remarks")
   else                             => none
 }
 

@@ -18,26 +18,35 @@ const category_width = 13
 const ceiling_width = 9
 const visibility_width = 10
 
-const partly_decoded = "the rest is remarks, which are only partly decoded"
-
 // Explains each group of the report at this index, and then each visibility in its remarks.
 pub fn explanation(reports: [Report], index: Size) -> Text {
   require index < reports.size
 
   groups = reports[index].groups
-  decoded = remarks.visibilities(groups)
   var page = title(reports, index) + summary(Conditions.of(reports[index])) + "\n"
-  for group in groups {
-    if group.kind() == :remarks_start and not decoded.is_empty() {
-      page.add(rows(' ', group.text, Kind.remarks_start.label, partly_decoded))
-    } else if group.kind() != :remark {
-      page.add(group_rows(group))
+  for at, group in groups {
+    if group.reading is :accepted(:remarks_start, meaning) {
+      page.add(remarks_rows(group.text, meaning, groups[at + 1..]))
+      break
     }
+
+    page.add(group_rows(group))
   }
 
+  page
+}
+
+// The row for RMK, which goes on to say how much is decoded, and the rows for all that follows it.
+fn remarks_rows(keyword: Str, meaning: Str, rest: [Group]) -> Text {
+  decoded = remarks.visibilities(rest)
+  how_much = if decoded.is_empty() { "aren't decoded" } else { "are only partly decoded" }
+  var page = rows(' ', keyword, Kind.remarks_start.label, "{meaning}, which {how_much}")
+
   // Remarks are free text, and read better as a sentence than as a row for each word.
-  words = groups.filter(group => group.kind() == :remark).map(group => group.text)
-  if not words.is_empty() { page.add(rows(' ', "", "", words.join(" "))) }
+  if not rest.is_empty() {
+    page.add(rows(' ', "", "", rest.map(group => group.text).join(" ")))
+  }
+
   for remark in decoded {
     page.add(rows(' ', remark.text, Kind.visibility.label, remark.meaning))
   }

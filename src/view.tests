@@ -245,6 +245,7 @@ test "the flagged view marks every bad group, in order" (pieces: List<Piece>) {
 fn row_words(group: Group) -> Text {
   match group.reading {
     :accepted(:remark, _) => group.text
+    :accepted(:remarks_start, _) => "RMK Remarks the rest is remarks, which aren't decoded"
     :accepted(kind, meaning) => "{group.text} {kind.label} {meaning}"
     :rejected(problem) => "! {group.text} {problem.label()} {problem.explanation()}"
   }
