@@ -14,7 +14,12 @@ pub type BlockError = too_long | line_cut_short
 // With no editor, a Linux terminal drops whatever a line has past this many bytes.
 pub const max_plain_line_bytes = 4095
 
-const line_end = ascii_set("\r\n")
+// What may follow the full stop that ends a block. That line is ended by Enter or by a pipe's LF or
+// CR LF, so the other line ends that a report's text may have don't count.
+const cr_or_lf = ascii_set("\r\n")
+
+// Where a block's lines come from.
+type Source = editor | plain_terminal | pipe
 
 pub fn Keyboard.new() -> Keyboard {
   Keyboard { commands: prompt.Input.new("metar> ", []), plain: io.stdin() }
@@ -39,27 +44,25 @@ pub fn Keyboard.read_command(edit self, complete: fn(Str) -> Completions) -> Tex
 pub fn Keyboard.read_block(edit self, max_bytes: Int) -> Text? {
   typed = at_terminal(screen => with screen_io.ScreenIo = screen {
     var editor = PasteEditor.open()
-    block = gather(max_bytes, false, () => editor.read())
+    block = gather(max_bytes, :editor, () => editor.read())
     editor.close()
     block
   })
 
-  may_cut_lines = Terminal.is_terminal(:input)
-  match typed else gather(max_bytes, may_cut_lines, () => read_pasted_line(edit @plain)) {
+  plain_source: Source = if Terminal.is_terminal(:input) { :plain_terminal } else { :pipe }
+  match typed else gather(max_bytes, plain_source, () => read_pasted_line(edit @plain)) {
     :text(block) => block
     :refused(reason) => fail reason
     :abandoned => none
   }
 }
 
+// What `read_block` will answer, held as a value. A failure would skip closing the editor, and
+// `at_terminal` already uses none to say that there's no editor.
 type Block = text(Text) | refused(BlockError) | abandoned
 
 // At a terminal, one entry may be many lines that were pasted together.
-fn gather<E>(
-  max_bytes: Int,
-  may_cut_lines: Bool,
-  next: fn() -> prompt.LineResult fails E,
-) -> Block {
+fn gather<E>(max_bytes: Int, source: Source, next: fn() -> prompt.LineResult fails E) -> Block {
   var block = ""
   var refusal: BlockError? = none
   loop {
@@ -69,9 +72,9 @@ fn gather<E>(
       :eof => break
     }
 
-    if may_cut_lines and entry.size > max_plain_line_bytes { refusal = :line_cut_short }
+    if source == :plain_terminal and entry.size > max_plain_line_bytes { refusal = :line_cut_short }
 
-    unended = entry.trim_end_chars(line_end)
+    unended = entry.trim_end_chars(cr_or_lf)
     is_last = unended == "." or unended.ends_with("\n.")
     lines = if is_last { unended.trim_suffix(".") } else { entry[..] }
     if block.size + lines.size > max_bytes { refusal = :too_long } else { block.add(lines) }

@@ -11,25 +11,53 @@ const label = "paste> "
 // A longer paste would come in pieces, but is far over the limit.
 const max_paste_bytes = 16 << 20
 
+const escape = '\u{1b}'
+
+// The control codes that are obeyed. A terminal sends either Ctrl-H or DEL for Backspace.
+type ControlKey = ctrl_c | ctrl_d | backspace
+
+table control_key(char: Char) -> ControlKey? {
+  '\u{3}'             => :ctrl_c
+  '\u{4}'             => :ctrl_d
+  '\u{8}' or '\u{7f}' => :backspace
+  else                => none
+}
+
+type Window { columns: Int, rows: Int }
+
+fn Window.current() -> Window {
+  (columns, rows) = ScreenIo.size()
+  Window { columns, rows }
+}
+
 pub type PasteEditor {
   parser: tui.InputParser,
   line: tui.Editor,
   display: tui.InPlace,
-  size: (Int, Int),      // the terminal's columns and rows
-  line_ends: Text = "",  // those that have come as keys since anything else did
-  entries: Deque<LineResult> = Deque(),
-  unprinted: List<List<tui.Run>> = [],
+  window: Window,
+
+  // The line ends that have come as keys since anything else did.
+  line_ends: Text = "",
+
+  // What `read` has still to return. One key can add two, as Ctrl-D does after blank lines.
+  unread: Deque<LineResult> = Deque(),
+
+  // The rows of entered lines, which the next `draw` prints above the line that's being edited.
+  rows_to_echo: List<List<tui.Run>> = [],
 }
 
 // Holds the terminal until `close`. If it were let go between lines, Linux would turn CR into LF.
 pub fn PasteEditor.open() -> PasteEditor {
   ScreenIo.hold()
-  size = ScreenIo.size()
+  window = Window.current()
   PasteEditor {
     parser: tui.InputParser.new(max_paste_bytes),
     line: tui.Editor.new([]),
-    display: tui.InPlace.new(tui.Modes { palette: ScreenIo.palette() }, size),
-    size,
+    display: tui.InPlace.new(
+      tui.Modes { palette: ScreenIo.palette() },
+      (window.columns, window.rows),
+    ),
+    window,
   }
 }
 
@@ -42,14 +70,14 @@ pub fn PasteEditor.close(edit self) {
 // Returns whole lines, each ending in LF, and reads nothing past them.
 pub fn PasteEditor.read(edit self) -> LineResult {
   loop {
-    if @entries.pop_front() is some(entry) { return entry }
+    if @unread.pop_front() is some(entry) { return entry }
     paste_end = @parser.bytes_to_end_paste()
     if paste_end is none { @draw() }
     :bytes(bytes) = ScreenIo.read(paste_end else 1) else return :interrupted
     @parser.push(bytes)
 
     // No key's sequence has a control code, so a stray Esc can't swallow a line end or Ctrl-C.
-    if bytes.any(byte => byte < ' ' and byte != '\u{1b}') { @parser.flush() }
+    if bytes.any(byte => byte < ' ' and Char(byte) != escape) { @parser.flush() }
     while @parser.next_without_alt() is some(event) { @handle(event) }
   }
 }
@@ -64,15 +92,15 @@ fn PasteEditor.handle(edit self, event: tui.Event) {
 }
 
 fn PasteEditor.type_char(edit self, char: Char) {
-  match char {
-    '\u{3}' => @entries.push_back(:interrupted)
-    '\u{4}' if @line.text().is_empty() => {
+  match control_key(char) {
+    some(:ctrl_c) => @unread.push_back(:interrupted)
+    some(:ctrl_d) if @line.text().is_empty() => {
       @enter_blank_lines()
-      @entries.push_back(:eof)
+      @unread.push_back(:eof)
     }
-    '\u{4}' => @edit_line(:key(:delete, :plain))
-    '\u{8}' | '\u{7f}' => @edit_line(:key(:backspace, :plain))
-    else => if spacing.is_line_end(char) { @end_line(char) } else { @edit_line(:paste("{char}")) }
+    some(:ctrl_d) => @edit_line(:key(:delete, :plain))
+    some(:backspace) => @edit_line(:key(:backspace, :plain))
+    none => if spacing.is_line_end(char) { @end_line(char) } else { @edit_line(:paste("{char}")) }
   }
 }
 
@@ -86,9 +114,9 @@ fn PasteEditor.edit_line(edit self, event: tui.Event) {
 fn PasteEditor.end_line(edit self, ending: Char) {
   text = @line.text()
   @line = tui.Editor.new([])
-  if @line_ends.is_empty() { @entries.push_back(:text("{text}\n")) }
+  if @line_ends.is_empty() { @unread.push_back(:text("{text}\n")) }
   if not (ending == '\n' and @line_ends.ends_with("\r")) {
-    for row in "{label}{text}".split('\n') { @unprinted.push([tui.Run { text: row }]) }
+    for row in "{label}{text}".split('\n') { @rows_to_echo.push([tui.Run { text: row }]) }
   }
 
   @line_ends.push_char(ending)
@@ -96,25 +124,25 @@ fn PasteEditor.end_line(edit self, ending: Char) {
 
 fn PasteEditor.enter_blank_lines(edit self) {
   count = spacing.without_carriage_returns(replace(edit @line_ends, "")).char_count()
-  if count > 1 { @entries.push_back(:text("\n".repeat(count - 1))) }
+  if count > 1 { @unread.push_back(:text("\n".repeat(count - 1))) }
 }
 
 fn PasteEditor.draw(edit self) {
-  size = ScreenIo.size()
-  if size != @size {
-    @size = size
-    @display.resize(size)
+  window = Window.current()
+  if window != @window {
+    @window = window
+    @display.resize((window.columns, window.rows))
   }
 
-  (rows, (column, cursor_row)) = @line.visible_rows(@line_width(), max(size.1, 1))
-  var frame = tui.Frame.new((size.0, rows.size))
+  (rows, (column, cursor_row)) = @line.visible_rows(@line_width(), max(window.rows, 1))
+  var frame = tui.Frame.new((window.columns, rows.size))
   frame.put(0, 0, label, tui.Style {})
   for at, row in rows { frame.put_row(label.size, at, row) }
   frame.cursor = (label.size + column, cursor_row)
-  _ = ScreenIo.draw(@display.draw(replace(edit @unprinted, []), frame))
+  _ = ScreenIo.draw(@display.draw(replace(edit @rows_to_echo, []), frame))
 }
 
 fn PasteEditor.line_width(self) -> Size {
-  columns = Size.of(@size.0) else panic("a terminal's width is a count of columns")
+  columns = Size.of(@window.columns) else panic("a terminal's width is a count of columns")
   max(columns - label.size, 1)
 }
