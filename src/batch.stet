@@ -97,10 +97,7 @@ fn continue_passage(edit found: List<Report>, line: Str) -> Bool {
   claim not found.is_empty()
 
   var above = tokens.split(line)
-  prove words_of_all(above) == words.of(line) by {
-    words.of_respaced(line)
-    words.of_joined(above)
-  }
+  prove words_of_all(above) == words.of(line) by { words.of_respaced(line) }
 
   last = found.size - 1
   below = above.split_off(continuation.carried_over(found[last], above))

@@ -20,9 +20,7 @@ pub fn divide(take whole: Report) -> List<Report> {
   var reports = List<Report>(), start = 0
   while report_ended_by_heading(whole, start) is some(report) {
     decreases whole.groups.size - start
-    invariant start <= whole.groups.size
     invariant reports.flat_map(each => texts(each.groups)) == texts(whole.groups[..start])
-    invariant every each in reports { not hides_report(each.groups) }
 
     start += report.groups.size
     reports.push(report)

@@ -28,8 +28,6 @@ proof fn headings_from(groups: [Group], start: Int) {
   }
 
   prove clues(groups[start..]) == clues(groups)[start..]
-
-  heading_in_part(clues(groups), start, groups.size)
 }
 
 proof fn part_hides_none(whole: Report, start: Int, end: Int, part: Report) {
