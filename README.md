@@ -121,16 +121,19 @@ NOTES.md has the exact rules.
 ## What's proved
 `stet prove` proves these for every text:
 - Text over the limit is refused, and leaves the earlier reports as they were. Any other text with a word
-  is accepted, and each of its words is in a report, once and in order.
+  is accepted, and each of its words is in a report, once and in order. An `=` isn't a word, and nor is
+  a zero-width character that stands alone.
 - A report's groups, joined back together, are its text with each run of spaces as one. A whole number of
   one or two digits is joined to a following fraction that ends in `SM`, and nothing else is joined.
 - No report has a station code, a time and a wind, as NOTES.md gives them, in its trend or remarks.
+  Recognizing those groups is only tested.
 - Taking a rejected group out of a report changes how no other is read, unless a whole number and a
   fraction are then joined.
 - Outside the remarks, a group is only accepted if it has the form of its kind and its numbers are within
   the limits in NOTES.md. Wind, visibility, weather and clouds after a trend are labeled as a forecast.
 - The ceiling, visibility, category and doubt are as NOTES.md says, and nothing after an accepted trend or
-  `RMK` changes them. A report in doubt is never called VFR.
+  `RMK` changes them. A report in doubt is never called VFR. Which reason for doubt is given, and which of
+  two equal visibilities, is only tested.
 - `below` finds just the reports that are under the minimums or in doubt, and its page has a line for each.
 - A remark's row only comes from `TWR VIS` or `SFC VIS` and a distance of up to 15 miles, and never takes
   the `1` of an undamaged `1 1/2` alone.
@@ -138,8 +141,8 @@ NOTES.md has the exact rules.
 
 ## What's only tested
 `stet test --scripts` tests the rest:
-- The tests check that sound groups are recognized, and what each one means. They try every value of most
-  kinds, but no other decoder was compared.
+- The tests check that sound groups are recognized, the table of weather codes, and what each group means.
+  They try every value of most kinds, but no other decoder was compared.
 - Plain models check exactly where each report starts, and which next words stop a remark's row. That a
   rejected group moves no other is tested too, and NOTES.md has the one known exception.
 - The clipboard and `paste` are tested to hand over a whole text or refuse it, and `paste` to read it

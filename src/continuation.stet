@@ -9,7 +9,7 @@ import ./tokens
 
 // Returns how many of the line's groups belong to the passage above. The rest start a new one.
 pub fn carried_over(above: Report, line: [Text]) -> Size {
-  proved require tokens.is_split(line)
+  proved require tokens.is_rightly_joined(line)
   claim result <= line.size
 
   size = before_own_heading(line)

@@ -85,7 +85,7 @@ fn may_be_other_end(word: Str) -> Bool {
   end.is_empty() or number.get(0) is some('0'..='9')
 }
 
-// A word such as ½ or km has a character that no remark would, so it may be a fraction or a unit.
+// A word that isn't all in plain code, such as ½ or km, may be a fraction or a unit.
 fn has_stray_character(word: Str) -> Bool {
   word.bytes.any(byte => byte is not 'A'..='Z' | '0'..='9' | '/' | '$')
 }

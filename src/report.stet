@@ -28,7 +28,7 @@ pub fn Report.parse(text: Str) -> Report {
 
 // Reads a report from the texts of its groups.
 pub fn Report.of(take texts: List<Text>) -> Report {
-  proved require tokens.is_split(texts)
+  proved require tokens.is_rightly_joined(texts)
   claim result.groups.map(group => group.text) == old texts
 
   var groups = List<Group>(), section = Section.heading
@@ -38,7 +38,7 @@ pub fn Report.of(take texts: List<Text>) -> Report {
 
 // Reads on into the next line of a wrapped report, given the texts of its groups.
 pub fn Report.add_line(edit self, take texts: List<Text>) {
-  proved require tokens.is_split(texts)
+  proved require tokens.is_rightly_joined(texts)
   claim @groups.map(group => group.text).join(" ")
     == ((old @groups).map(group => group.text) + old texts).join(" ")
 

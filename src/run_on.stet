@@ -63,7 +63,7 @@ fn report_ended_by_heading(whole: Report, start: Size) -> Report? {
 // Whether the line has the time and wind of a sound heading whose code is in the passage above, so
 // that `divide` would start a report there.
 pub fn finishes_heading(above: Report, line: [Text]) -> Bool {
-  proved require tokens.is_split(line)
+  proved require tokens.is_rightly_joined(line)
 
   code = last_code(above.groups) else return false
 

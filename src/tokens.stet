@@ -47,7 +47,7 @@ fn is_number(word: Str) -> Bool {
 }
 
 // The claims' own account of the words that may be joined.
-pub spec fn is_split(texts: [Text]) -> Bool {
+pub spec fn is_rightly_joined(texts: [Text]) -> Bool {
   (every text in texts { not text.has(' ') or is_split_visibility(text) })
     and every at in 1..texts.size { not is_whole_and_fraction(texts[at - 1], texts[at]) }
 }
